@@ -1,7 +1,7 @@
 // Mills that several modules' tests share.
 import ./mill { Lane, Mill, Stream }
 import ./product { Limits, Product }
-import ./units { Flow, Percent }
+import ./units { Flow, Hundredths, Percent, TenThousandths, Thousandths }
 
 pub const white: Lane = 0
 pub const brown: Lane = 1
@@ -46,3 +46,44 @@ pub fn small_mill() -> Mill {
 
 // Converts money to the units of `Mill.day_value`.
 pub fn worth(money: Int) -> i128 { money * 10_000_000_000 }
+
+// Coarse figures, so that generated mills often tie, or land exactly on a limit or an order.
+pub type Step = Int where 0 <= it <= 5
+pub data StreamSketch { flow: Step, protein: Step, ash: Step, lane: Step, blocked: Step }
+pub data GradeSketch { price: Step, protein: Step, ash: Step, order: Step }
+pub data Sketch { grades: [GradeSketch; 3], streams: List<StreamSketch> }
+
+fn percent(hundredths: Int) -> Percent { TenThousandths.units(hundredths * 100) }
+
+// Its grades' prices lie on both sides of the price of feed.
+pub fn Sketch.mill(self) -> Mill {
+  var grades = List<Product>()
+  for at, grade in @grades {
+    grades.push(Product {
+      name: "G{at}",
+      price: Hundredths.units(10_000 * (grade.price + 1)),
+      protein: Limits {
+        low: percent(800 + 50 * grade.protein),
+        high: percent(1200 + 50 * grade.protein),
+      },
+      ash: Limits { high: percent(50 + 10 * grade.ash) },
+      order: Thousandths.units(1000 * grade.order),
+    })
+  }
+
+  var built = Mill.new(grades, "Feed", 200, 10)
+  for at, sketch in @streams.first_items(12) {
+    lane = sketch.lane % 4
+    all_lanes: List<Lane> = [0, 1, 2, 3]
+    built.add_stream(Stream {
+      name: "S{at}",
+      flow: Thousandths.units(100_000 * sketch.flow),
+      protein: percent(900 + 100 * sketch.protein),
+      ash: percent(40 + 10 * sketch.ash),
+      reach: all_lanes.filter(other => other == lane or other != sketch.blocked),
+      lane,
+    })
+  }
+
+  built
+}

@@ -71,15 +71,38 @@ pub fn Mill.status(self, lane: Lane) -> Status { @products[lane].status(@blends[
 
 // What a lane would earn in a day if it held this blend, in centigrams times cents a tonne.
 pub fn Mill.value_of(self, lane: Lane, blend: Blend) -> i128 {
+  claim result == lane_earnings(self, lane, blend)
+
   blend.day_weight(@hours) * @products[lane].price_for(blend, @products[@feed()].price).units
 }
 
 pub fn Mill.lane_value(self, lane: Lane) -> i128 { @value_of(lane, @blends[lane]) }
 
 pub fn Mill.day_value(self) -> i128 {
+  claim result == earnings(self)
+
   var total: i128 = 0
-  for lane in 0..@products.size { total += @lane_value(lane) }
+  for lane in 0..@products.size {
+    invariant total == range_list(0, lane).sum(done => lane_earnings(self, done, @blends[done]))
+
+    total += @lane_value(lane)
+  }
+
   total
+}
+
+pub spec fn is_within_limits(product: Product, blend: Blend) -> Bool {
+  blend.flow * product.protein.low.units <= blend.protein <= blend.flow * product.protein.high.units
+    and blend.flow * product.ash.low.units <= blend.ash <= blend.flow * product.ash.high.units
+}
+
+pub spec fn lane_earnings(mill: Mill, lane: Int, blend: Blend) -> Int {
+  sold_as = if is_within_limits(mill.products[lane], blend) { lane } else { mill.products.size - 1 }
+  blend.flow * mill.hours.units * mill.products[sold_as].price.units
+}
+
+pub spec fn earnings(mill: Mill) -> Int {
+  range_list(0, mill.products.size).sum(lane => lane_earnings(mill, lane, mill.blends[lane]))
 }
 
 // Returns whether this stream's spout can be turned to this lane from another one.
@@ -100,6 +123,21 @@ pub fn Mill.allows(self, change: Change) -> Bool {
   }
 }
 
+// A change touches two lanes. `net` is the flour that one loses and the other gains, which for a
+// swap is the difference of two streams.
+pub data Transfer { from: Lane, to: Lane, net: Blend }
+
+pub fn Mill.transfer(self, change: Change) -> Transfer {
+  match change {
+    :move(at, to) => Transfer { from: @streams[at].lane, to, net: @streams[at].blend() }
+    :swap(first, second) => Transfer {
+      from: @streams[first].lane,
+      to: @streams[second].lane,
+      net: @streams[first].blend().minus(@streams[second].blend()),
+    }
+  }
+}
+
 // The lane that a stream is in after a change.
 pub spec fn lane_after(streams: [Stream], change: Change, at: Int) -> Int {
   match change {
@@ -110,11 +148,25 @@ pub spec fn lane_after(streams: [Stream], change: Change, at: Int) -> Int {
   }
 }
 
+// `after` has the figures that this change leads to.
+pub spec fn leads_to(before: Mill, change: Change, after: Mill) -> Bool {
+  Transfer { from, to, net } = before.transfer(change)
+  after.products == before.products
+    and after.hours == before.hours
+    and every lane, blend in after.blends {
+      sign = if lane == from { -1 } else if lane == to { 1 } else { 0 }
+      blend.flow == before.blends[lane].flow + sign * net.flow
+        and blend.protein == before.blends[lane].protein + sign * net.protein
+        and blend.ash == before.blends[lane].ash + sign * net.ash
+    }
+}
+
 pub fn Mill.apply(edit self, change: Change) {
   require @allows(change)
+  claim leads_to(old self, change, self)
 
   // The spouts that the change names are turned, and nothing else is different.
-  claim @products == old @products and @hours == old @hours and @streams.size == old @streams.size
+  claim @streams.size == old @streams.size
   claim every at, stream in @streams {
     stream.lane == lane_after(old @streams, change, at)
       and stream == Stream { ..(old @streams)[at], lane: stream.lane }
@@ -128,6 +180,15 @@ pub fn Mill.apply(edit self, change: Change) {
       @send(second, from)
     }
   }
+}
+
+// The mill as it would be after a change.
+pub fn Mill.after(self, change: Change) -> Mill {
+  require @allows(change)
+
+  var changed = copy self
+  changed.apply(change)
+  changed
 }
 
 fn Mill.send(edit self, stream: Size, to: Lane) {

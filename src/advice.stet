@@ -1,0 +1,172 @@
+// Finds the single moves and swaps that raise the day's value and harm no grade.
+import ./mill { Change, Lane, Mill, Transfer, earnings, is_within_limits, lane_earnings, leads_to }
+import ./product { Blend }
+
+// `gain` is in the units of `Mill.day_value`.
+pub data Suggestion { change: Change, gain: i128 }
+
+// Returns none unless the change is possible, safe and pays. It works from the two lanes' totals,
+// so its time doesn't depend on how many streams they hold.
+fn assess(mill: Mill, change: Change) -> Suggestion? {
+  claim if result is some(found) { found.change == change and mill.allows(change) }
+
+  if not mill.allows(change) { return none }
+  Transfer { from, to, net } = mill.transfer(change)
+  giver = mill.blends[from].minus(net)
+  taker = mill.blends[to].plus(net)
+
+  if is_harmed(mill, from, giver) or is_harmed(mill, to, taker) { return none }
+  gain = lane_gain(mill, from, giver) + lane_gain(mill, to, taker)
+  if gain > 0 { Suggestion { change, gain } } else { none }
+}
+
+fn is_harmed(mill: Mill, lane: Lane, blend: Blend) -> Bool {
+  claim result == not keeps_grade(mill, lane, blend)
+
+  mill.products[lane].is_harmed(mill.blends[lane], blend, mill.hours)
+}
+
+fn lane_gain(mill: Mill, lane: Lane, blend: Blend) -> i128 {
+  claim result == extra_earnings(mill, lane, blend)
+
+  mill.value_of(lane, blend) - mill.lane_value(lane)
+}
+
+spec fn extra_earnings(mill: Mill, lane: Int, blend: Blend) -> Int {
+  lane_earnings(mill, lane, blend) - lane_earnings(mill, lane, mill.blends[lane])
+}
+
+// The centigrams of a lane's order that this blend makes in a day.
+spec fn filled(mill: Mill, lane: Int, blend: Blend) -> Int {
+  min(blend.flow * mill.hours.units, mill.products[lane].order.units * 100_000)
+}
+
+// If the grade is within its limits, then with this blend it still is, and fills as much of its
+// order.
+spec fn keeps_grade(mill: Mill, lane: Int, blend: Blend) -> Bool {
+  if is_within_limits(mill.products[lane], mill.blends[lane]) {
+    is_within_limits(mill.products[lane], blend)
+      and filled(mill, lane, blend) >= filled(mill, lane, mill.blends[lane])
+  }
+}
+
+spec fn is_improvement(before: Mill, after: Mill) -> Bool {
+  earnings(after) > earnings(before)
+    and every lane, blend in after.blends { keeps_grade(before, lane, blend) }
+}
+
+// A change is suggested just if applying it is an improvement, and then its gain is exact.
+pub proof fn assessment_is_right(before: Mill, change: Change, after: Mill) {
+  require before.allows(change) and leads_to(before, change, after)
+  claim if assess(before, change) returns found {
+    (found is not none) == is_improvement(before, after)
+  }
+
+  claim if assess(before, change) is some(found) {
+    found.gain == earnings(after) - earnings(before)
+  }
+
+  Transfer { from, to, net } = before.transfer(change)
+  prove after.blends[from] == before.blends[from].minus(net)
+  prove after.blends[to] == before.blends[to].plus(net)
+  two_lanes_decide(before, after, from, to)
+}
+
+// The same from a customer's side: a grade that the screen showed as passing still passes, unless
+// nobody ordered it and it's no longer made.
+pub proof fn no_order_is_let_down(before: Mill, change: Change, after: Mill, lane: Lane) {
+  require before.allows(change) and leads_to(before, change, after) and lane < before.products.size
+  claim if assess(before, change) is not none and before.status(lane) is :passes {
+    after.status(lane) is :passes
+      or (after.status(lane) is :empty and before.products[lane].order == 0)
+  }
+
+  assessment_is_right(before, change, after)
+}
+
+// If only two lanes differ, they decide whether the change is an improvement, and by how much.
+proof fn two_lanes_decide(before: Mill, after: Mill, from: Int, to: Int) {
+  require after.products == before.products and after.hours == before.hours
+  require 0 <= from < before.blends.size and 0 <= to < before.blends.size and from != to
+  require every lane, blend in after.blends {
+    lane == from or lane == to or blend == before.blends[lane]
+  }
+
+  claim earnings(after) - earnings(before)
+    == extra_earnings(before, from, after.blends[from])
+      + extra_earnings(before, to, after.blends[to])
+  claim is_improvement(before, after)
+    == (earnings(after) > earnings(before)
+      and keeps_grade(before, from, after.blends[from])
+      and keeps_grade(before, to, after.blends[to]))
+
+  spec lanes = range_list(0, before.products.size)
+  spec halfway = before.blends.with_item_at(from, after.blends[from])
+  sum_differs_at(
+    lanes,
+    from,
+    lane => lane_earnings(before, lane, before.blends[lane]),
+    lane => lane_earnings(before, lane, halfway[lane]),
+  )
+  sum_differs_at(
+    lanes,
+    to,
+    lane => lane_earnings(after, lane, after.blends[lane]),
+    lane => lane_earnings(before, lane, halfway[lane]),
+  )
+}
+
+// A list covers a change if it has it, or the change isn't worth suggesting.
+spec fn covers(found: [Suggestion], mill: Mill, change: Change) -> Bool {
+  if assess(mill, change) is some(suggestion) { found.has(suggestion) }
+}
+
+// The best comes first. Of equals, a move comes before a swap, since it turns one spout.
+pub fn suggestions(mill: Mill) -> List<Suggestion> {
+  claim every found in result { assess(mill, found.change) == found }
+  claim every stream in 0..mill.streams.size {
+    every to in 0..mill.products.size { covers(result, mill, :move(stream, to)) }
+  }
+
+  claim every first in 0..mill.streams.size {
+    every second in first + 1..mill.streams.size { covers(result, mill, :swap(first, second)) }
+  }
+
+  claim every at in 1..result.size { result[at - 1].gain >= result[at].gain }
+
+  var found = moves(mill) + swaps(mill)
+  found.sort_by(suggestion => -suggestion.gain)
+  found
+}
+
+fn moves(mill: Mill) -> List<Suggestion> {
+  claim every found in result { assess(mill, found.change) == found }
+  claim every stream in 0..mill.streams.size {
+    every to in 0..mill.products.size { covers(result, mill, :move(stream, to)) }
+  }
+
+  var found = List<Suggestion>()
+  for stream in 0..mill.streams.size {
+    for to in 0..mill.products.size {
+      if assess(mill, :move(stream, to)) is some(suggestion) { found.push(suggestion) }
+    }
+  }
+
+  found
+}
+
+fn swaps(mill: Mill) -> List<Suggestion> {
+  claim every found in result { assess(mill, found.change) == found }
+  claim every first in 0..mill.streams.size {
+    every second in first + 1..mill.streams.size { covers(result, mill, :swap(first, second)) }
+  }
+
+  var found = List<Suggestion>()
+  for first in 0..mill.streams.size {
+    for second in first + 1..mill.streams.size {
+      if assess(mill, :swap(first, second)) is some(suggestion) { found.push(suggestion) }
+    }
+  }
+
+  found
+}
