@@ -87,3 +87,21 @@ pub fn Sketch.mill(self) -> Mill {
 
   built
 }
+
+// `small_mill`, as its files.
+pub const small_grades = """
+  name,price,protein_min,protein_max,ash_min,ash_max,order
+  White,500,10,12,,0.5,10
+  Brown,400,12,,,1,5
+  Feed,200,,,,,
+
+  """
+
+pub const small_streams = """
+  name,flow,protein,ash,reach,lane
+  C1,1000,11,0.4,White|Brown,White
+  B1,300,13,0.6,White|Brown|Feed,Brown
+  B2,500,14,0.9,White|Brown|Feed,Brown
+  Bran,500,16,5,Feed,Feed
+
+  """
