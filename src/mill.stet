@@ -67,6 +67,9 @@ pub fn Mill.add_stream(edit self, take stream: Stream) {
 
 pub fn Mill.feed(self) -> Lane { @products.size - 1 }
 
+// Each stream's lane.
+pub fn Mill.lanes(self) -> List<Lane> { @streams.map(stream => stream.lane) }
+
 pub fn Mill.status(self, lane: Lane) -> Status { @products[lane].status(@blends[lane], @hours) }
 
 // What a lane would earn in a day if it held this blend, in centigrams times cents a tonne.

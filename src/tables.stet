@@ -29,6 +29,7 @@ pub fn read_mill(grades_text: Str, streams_text: Str, hours: Hours) -> Mill {
     )
   )
   for row in read_rows(streams_file, streams_text, stream_columns) {
+    // allow(slow-guard): it only looks through one spout's reach.
     built.add_stream(row.stream(row.new_name(edit names), lanes))
   }
 

@@ -1,0 +1,59 @@
+// The sheet of spout settings that's handed to the next shift.
+import unicode
+import ./figures
+import ./mill { Lane, Mill }
+
+// `was` has each stream's lane before the miller's changes, so that those spouts stand out.
+pub fn settings(mill: Mill, was: [Lane], printed_at: Str) -> Text {
+  require was.size == mill.streams.size
+
+  "SPOUT SETTINGS FOR THE NEXT SHIFT\nPrinted {printed_at}\n\n{warnings(mill)}{spouts(mill, was)}\n"
+    + "Expected in a day of {figures.hours(mill.hours)} hours\n{products(mill)}\n"
+    + "Day's value: {figures.money(mill.day_value())}\n"
+}
+
+fn warnings(mill: Mill) -> Text {
+  var text = ""
+  for lane, product in mill.products {
+    match mill.status(lane) {
+      :outside_limits =>
+        text.add("WARNING: {product.name} is outside its limits, and is valued as feed.\n")
+      :short => text.add("WARNING: {product.name} is short of its order.\n")
+      :passes | :empty => {}
+    }
+  }
+
+  if text.is_empty() { text } else { "{text}\n" }
+}
+
+fn spouts(mill: Mill, was: [Lane]) -> Text {
+  var rows: List<List<Text>> = [["Spout", "kg/h", "Set to"]]
+  for at, stream in mill.streams {
+    var row: List<Text> = [stream.name, figures.flow(stream.flow), mill.products[stream.lane].name]
+    if was[at] != stream.lane { row.push("<- TURN from {mill.products[was[at]].name}") }
+    rows.push(row)
+  }
+
+  unicode.format_table(rows, [:left, :right])
+}
+
+fn products(mill: Mill) -> Text {
+  var rows: List<List<Text>> = [
+    ["Product", "Protein", "Limits", "Ash", "Limits", "Tonnes", "Order", "Value"],
+  ]
+  for lane, product in mill.products {
+    blend = mill.blends[lane]
+    rows.push([
+      product.name,
+      figures.protein(blend, product),
+      figures.limits(product.protein),
+      figures.ash(blend, product),
+      figures.limits(product.ash),
+      figures.tonnes(blend, product, mill.hours),
+      figures.order(product),
+      figures.money(mill.lane_value(lane)),
+    ])
+  }
+
+  unicode.format_table(rows, [:left, :right, :left, :right, :left, :right, :right, :right])
+}
