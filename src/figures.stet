@@ -1,7 +1,7 @@
 // Figures as the miller reads them. This is the only place that rounds, and it never makes a figure
 // seem to be on the other side of its limit.
 import ./product { Blend, Limits, Product, Status }
-import ./units { Flow, Hours, Percent, centigrams_per_kilogram }
+import ./units { Flow, Hours, Percent, Price, centigrams_per_kilogram }
 
 // The decimals that a laboratory reports.
 pub const protein_places = 2
@@ -40,7 +40,7 @@ fn exact(units: Int, scale: Int, usual: Int) -> Text {
 pub fn flow(rate: Flow) -> Text { exact(rate.units, 1000, 0) }
 pub fn hours(day: Hours) -> Text { exact(day.units, 100, 0) }
 pub fn percent(share: Percent, usual: Int) -> Text { exact(share.units, 10_000, usual) }
-pub fn price(grade: Product) -> Text { exact(grade.price.units, 100, 2) }
+pub fn price(a_tonne: Price) -> Text { exact(a_tonne.units, 100, 0) }
 
 pub fn order(grade: Product) -> Text {
   if grade.order == 0 { "-" } else { exact(grade.order.units, 1000, 1) }

@@ -27,10 +27,13 @@ Options is cli.Cli { folder as "FOLDER" }
 // How long the program has to finish after a signal such as SIGTERM.
 const time_to_stop = 5s
 
+// Esc and a quick second key are two keys, and the mouse is left for selecting text.
+fn screen_options() -> ui.Options { ui.Options { uses_alt: false, uses_mouse: false } }
+
 // Takes over the terminal, runs the view until it ends, and then puts the terminal back.
 fn run_on_screen(edit app: App) -> ui.Ending {
   (ending, received) = terminal.full_screen(time_to_stop, screen => with ScreenIo = screen.io() {
-    ui.run(edit app, (edit draft, edit provider) => with ui.View = edit provider {
+    ui.run(edit app, screen_options(), (edit draft, edit provider) => with ui.View = edit provider {
       view.show(edit draft)
     })
   })
@@ -59,12 +62,11 @@ fn main() -> u8 {
 
   if options.print { return print_settings(loaded, local) }
 
-  var app = App.new()
+  var app = App.new(loaded)
   ending = run_on_screen(edit app) catch e {
     return io.report(1, "flour-divider: can't use the terminal: {e}")
   }
 
-  // Save the user's work however it ended, but act on what they chose only after a quit.
   match ending {
     :quit => 0
     :interrupted => 130  // as a shell reports Ctrl-C

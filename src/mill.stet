@@ -70,13 +70,26 @@ pub fn Mill.feed(self) -> Lane { @products.size - 1 }
 // Each stream's lane.
 pub fn Mill.lanes(self) -> List<Lane> { @streams.map(stream => stream.lane) }
 
+pub fn Mill.streams_in(self, lane: Lane) -> List<Size> {
+  var found = List<Size>()
+  for at, stream in @streams {
+    if stream.lane == lane { found.push(at) }
+  }
+
+  found
+}
+
 pub fn Mill.status(self, lane: Lane) -> Status { @products[lane].status(@blends[lane], @hours) }
+
+pub fn Mill.price_of(self, lane: Lane, blend: Blend) -> Price {
+  @products[lane].price_for(blend, @products[@feed()].price)
+}
 
 // What a lane would earn in a day if it held this blend, in centigrams times cents a tonne.
 pub fn Mill.value_of(self, lane: Lane, blend: Blend) -> i128 {
   claim result == lane_earnings(self, lane, blend)
 
-  blend.day_weight(@hours) * @products[lane].price_for(blend, @products[@feed()].price).units
+  blend.day_weight(@hours) * @price_of(lane, blend).units
 }
 
 pub fn Mill.lane_value(self, lane: Lane) -> i128 { @value_of(lane, @blends[lane]) }

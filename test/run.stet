@@ -34,9 +34,9 @@ fn main() {
   :started(child) = exec.start("{program} .", options) else panic("it didn't start")
   terminal = Exec.stream(child, :input) else panic("it has no terminal")
   var screen = tui.Pane.new(80, 24, 0)
-  wait_for(terminal, edit screen, "Count: 0")
-  terminal.add("+".bytes)
-  wait_for(terminal, edit screen, "Count: 1")
+  wait_for(terminal, edit screen, "119,894.40")
+  terminal.add("l".bytes)
+  wait_for(terminal, edit screen, "Break 1: 520 kg/h")
   terminal.add("q".bytes)
 
   // Read to the end, since it can't end while the terminal's buffer is full.

@@ -1,0 +1,135 @@
+// Draws the lanes side by side: each one's blend and earnings, and below those its streams.
+import extra/term_ui as ui
+import extra/tui { Style }
+import ./app { App }
+import ./figures
+import ./mill { Lane, Mill, Stream }
+import ./product { Status, Verdict }
+
+const narrowest_lane = 15
+
+// A lane this wide has room for each stream's protein and ash.
+const wide_lane = 29
+
+pub const muted = Style { dim: true }
+pub const good = Style { color: :green }
+pub const bad = Style { color: :red, bold: true }
+pub const caution = Style { color: :yellow, bold: true }
+
+table status_style(status: Status) -> Style {
+  :passes         => good
+  :short          => caution
+  :outside_limits => bad
+  :empty          => muted
+}
+
+// The arrows say the same as the color, for a terminal that has none.
+table verdict_mark(verdict: Verdict) -> Str {
+  :under  => "▼"
+  :inside => ""
+  :over   => "▲"
+}
+
+// The first of `room` items to show, out of `count`, so that `focus` is near the middle.
+fn window_start(count: Int, room: Int, focus: Int) -> Int {
+  max(min(focus - room / 2, count - room), 0)
+}
+
+pub fn show(state: App) {
+  ui.with_size((columns, _) => {
+    count = state.mill.products.size
+    shown = ((columns + 1) / (narrowest_lane + 1)).clamp(1, count)
+    first = window_start(count, shown, state.lane)
+    is_wide = (columns + 1) / shown > wide_lane
+    ui.row(
+      height: :fill,
+      () => for lane in first..first + shown {
+        if lane > first { ui.separator() }
+        ui.column(width: :fill, () => {
+          before = if lane == first and first > 0 { "◂ " } else { "" }
+          after = if lane == first + shown - 1 and lane < count - 1 { " ▸" } else { "" }
+          style = Style { bold: true, color: if lane == state.lane { :cyan } else { :usual } }
+          pair("{before}{state.mill.products[lane].name}", after, style)
+          summary(state.mill, lane)
+          streams(state, lane, is_wide)
+        })
+      },
+    )
+  })
+}
+
+// A label and its figure. If there's no room for both, it's the label that's cut.
+fn pair(label: Str, figure: Str, style: Style = Style {}) {
+  ui.row(style: style, () => {
+    ui.label(label, width: :fill)
+    ui.label(figure, width: :fit)
+  })
+}
+
+fn summary(mill: Mill, lane: Lane) {
+  (product, blend, status) = (mill.products[lane], mill.blends[lane], mill.status(lane))
+  is_feed = lane == mill.feed()
+  price = "{figures.price(mill.price_of(lane, blend))}/t"
+  pair(if is_feed { "" } else { figures.status(status) }, price, status_style(status))
+
+  quality(
+    "Protein",
+    figures.protein(blend, product),
+    product.protein.judge(blend.protein, blend.flow),
+  )
+  ui.label(figures.limits(product.protein), style: muted, align: :right)
+  quality("Ash", figures.ash(blend, product), product.ash.judge(blend.ash, blend.flow))
+  ui.label(figures.limits(product.ash), style: muted, align: :right)
+
+  is_short = blend.day_weight(mill.hours) < product.ordered_weight()
+  quality(
+    "Tonnes",
+    figures.tonnes(blend, product, mill.hours),
+    if is_short { :under } else { :inside },
+  )
+  order = if product.order == 0 { "-" } else { "order {figures.order(product)}" }
+  ui.label(order, style: muted, align: :right)
+  pair("Value", figures.money(mill.lane_value(lane)), Style { bold: true })
+}
+
+fn quality(label: Str, figure: Str, verdict: Verdict) {
+  pair(label, "{verdict_mark(verdict)}{figure}", if verdict is :inside { Style {} } else { bad })
+}
+
+fn columns_of(flow: Str, protein: Str, ash: Str, is_wide: Bool) -> Text {
+  if is_wide { " {flow} {protein.pad_start(6)} {ash.pad_start(6)}" } else { " {flow}" }
+}
+
+fn stream_row(stream: Stream, is_wide: Bool, style: Style) {
+  protein = figures.percent(stream.protein, figures.protein_places)
+  ash = figures.percent(stream.ash, figures.ash_places)
+  pair(stream.name, columns_of(figures.flow(stream.flow), protein, ash, is_wide), style)
+}
+
+fn streams(state: App, lane: Lane, is_wide: Bool) {
+  members = state.mill.streams_in(lane)
+  cursor = if lane == state.lane { state.selected() } else { none }
+  pair(
+    "{members.size.with_noun("stream", "streams")}",
+    columns_of("kg/h", "prot", "ash", is_wide),
+    Style { dim: true, underline: true },
+  )
+  if members.is_empty() {
+    ui.label("(none)", style: Style { dim: true, reverse: lane == state.lane })
+  }
+
+  ui.with_size((_, rows) => {
+    // If some don't fit, the last row says how many.
+    room = if members.size > rows { max(rows - 1, 1) } else { rows }
+    first = window_start(members.size, room, members.find_where(at => cursor == at) else 0)
+    visible = members[first..].first_items(room)
+    for at in visible {
+      stream_row(state.mill.streams[at], is_wide, Style { reverse: cursor == at })
+    }
+
+    below = members.size - first - visible.size
+    if members.size > rows and rows > 1 {
+      ui.label("↑{first} ↓{below} more", style: muted, align: :right)
+    }
+  })
+}
