@@ -1,12 +1,24 @@
 // The state of the interface, and what the miller can do to it. Nothing here knows about the
 // screen.
-import ./mill { Lane, Mill }
+import ./mill { Change, Lane, Mill }
 
+// A stream that has been picked up. It would go to the cursor's lane, in exchange for `partner` if
+// there is one.
+pub data Hold { stream: Size, partner: Size? = none }
+
+pub type Mode = browsing | holding(Hold)
+
+// `mill` is the arrangement that the miller has accepted. A preview is never stored in it.
 pub type App {
   pub readonly mill: Mill,
+  pub readonly mode: Mode = :browsing,
   // The cursor's lane, and its row among that lane's streams.
   pub readonly lane: Lane = 0,
   row: Size = 0,
+  // The changes that undo the miller's, with the latest last.
+  undoing: List<Change> = [],
+  // The answer to the last key, if it needs one.
+  pub notice: Text = "",
 }
 
 pub fn App.new(take mill: Mill) -> App { App { mill } }
@@ -14,18 +26,94 @@ pub fn App.new(take mill: Mill) -> App { App { mill } }
 // The stream under the cursor, or none if its lane is empty. In a lane with too few streams it's
 // the last, and the row is remembered for the next lane.
 pub fn App.selected(self) -> Size? {
+  if @mode is :holding(hold) { return hold.partner else hold.stream }
   streams = @mill.streams_in(@lane)
   streams.get(@row) else streams.last()
 }
 
-// `step` is -1 for left or 1 for right.
-pub fn App.step_across(edit self, step: Int) {
-  if 0 <= @lane + step < @mill.products.size { @lane += step }
+// The change that Enter would make.
+pub fn App.pending(self) -> Change? {
+  match @mode {
+    :holding(hold) if hold.partner is some(partner) => :swap(hold.stream, partner)
+    :holding(hold) if @mill.streams[hold.stream].lane != @lane => :move(hold.stream, @lane)
+    :holding(_) | :browsing => none
+  }
 }
 
-// `step` is -1 for up or 1 for down.
+// The mill as Enter would leave it.
+pub fn App.preview(self) -> Mill {
+  if @pending() is some(change) { @mill.after(change) } else { @mill }
+}
+
+// `step` is -1 for left or 1 for right. A held stream skips the lanes that it can't reach.
+pub fn App.step_across(edit self, step: Int) {
+  var lane = @lane + step
+  while 0 <= lane < @mill.products.size {
+    if @can_visit(lane) {
+      @lane = lane
+      if edit @mode is :holding(hold) { hold.partner = none }
+      return
+    }
+
+    lane += step
+  }
+}
+
+pub fn App.can_visit(self, lane: Lane) -> Bool {
+  if @mode is :holding(hold) { @mill.streams[hold.stream].reach.has(lane) } else { true }
+}
+
+// `step` is -1 for up or 1 for down. A held stream goes through those that it can swap with.
 pub fn App.step_down(edit self, step: Int) {
   streams = @mill.streams_in(@lane)
-  row = min(@row, streams.size - 1) + step
-  if 0 <= row < streams.size { @row = row }
+  if @mode is :holding(hold) {
+    partners = streams.filter(other => @mill.allows(:swap(hold.stream, other)))
+    row = (partners.find_where(other => hold.partner == other) else -1) + step
+    if row < partners.size {
+      @mode = :holding(Hold { ..hold, partner: partners.get(row) })
+    }
+  } else {
+    row = min(@row, streams.size - 1) + step
+    if 0 <= row < streams.size { @row = row }
+  }
+}
+
+pub fn App.pick_up(edit self) {
+  at = @selected() else return @notice.add("This lane has no stream to pick up.")
+  stream = @mill.streams[at]
+  if stream.reach.size == 1 {
+    return @notice.add("The spout of {stream.name} reaches no other lane.")
+  }
+
+  @mode = :holding(Hold { stream: at })
+}
+
+pub fn App.accept(edit self) {
+  change = @pending() else return @cancel()
+  @undoing.push(@mill.inverse(change))
+  @apply(change)
+}
+
+pub fn App.cancel(edit self) {
+  if @mode is :holding(hold) { @point_at(hold.stream) }
+  @mode = :browsing
+}
+
+pub fn App.undo(edit self) {
+  change = @undoing.pop() else return @notice.add("There's nothing to undo.")
+  @apply(change)
+}
+
+fn App.apply(edit self, change: Change) {
+  // allow(slow-guard): it only looks through two spouts' reach.
+  @mill.apply(change)
+  @mode = :browsing
+  match change {
+    :move(stream, _) | :swap(stream, _) => @point_at(stream)
+  }
+}
+
+fn App.point_at(edit self, stream: Size) {
+  @lane = @mill.streams[stream].lane
+  @row = @mill.streams_in(@lane).find(stream) else panic("a stream is in its own lane")
 }

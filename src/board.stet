@@ -35,7 +35,8 @@ fn window_start(count: Int, room: Int, focus: Int) -> Int {
   max(min(focus - room / 2, count - room), 0)
 }
 
-pub fn show(state: App) {
+// The figures are those of `preview`, while the streams stay where they are until it's accepted.
+pub fn show(state: App, preview: Mill) {
   ui.with_size((columns, _) => {
     count = state.mill.products.size
     shown = ((columns + 1) / (narrowest_lane + 1)).clamp(1, count)
@@ -45,12 +46,13 @@ pub fn show(state: App) {
       height: :fill,
       () => for lane in first..first + shown {
         if lane > first { ui.separator() }
-        ui.column(width: :fill, () => {
+        ui.column(width: :fill, style: Style { dim: not state.can_visit(lane) }, () => {
           before = if lane == first and first > 0 { "◂ " } else { "" }
           after = if lane == first + shown - 1 and lane < count - 1 { " ▸" } else { "" }
           style = Style { bold: true, color: if lane == state.lane { :cyan } else { :usual } }
           pair("{before}{state.mill.products[lane].name}", after, style)
-          summary(state.mill, lane)
+          summary(preview, lane)
+          difference(preview.lane_value(lane) - state.mill.lane_value(lane))
           streams(state, lane, is_wide)
         })
       },
@@ -92,6 +94,14 @@ fn summary(mill: Mill, lane: Lane) {
   pair("Value", figures.money(mill.lane_value(lane)), Style { bold: true })
 }
 
+fn difference(gain: i128) {
+  ui.label(
+    if gain == 0 { "" } else { figures.gain(gain) },
+    style: if gain > 0 { good } else { bad },
+    align: :right,
+  )
+}
+
 fn quality(label: Str, figure: Str, verdict: Verdict) {
   pair(label, "{verdict_mark(verdict)}{figure}", if verdict is :inside { Style {} } else { bad })
 }
@@ -106,16 +116,35 @@ fn stream_row(stream: Stream, is_wide: Bool, style: Style) {
   pair(stream.name, columns_of(figures.flow(stream.flow), protein, ash, is_wide), style)
 }
 
+// A held stream is also shown at the top of the lane that it would go to.
+fn rows_of(state: App, lane: Lane) -> List<Size> {
+  var rows = state.mill.streams_in(lane)
+  if state.mode is :holding(hold) and lane == state.lane and not rows.has(hold.stream) {
+    rows.insert(0, hold.stream)
+  }
+
+  rows
+}
+
+fn row_style(state: App, lane: Lane, at: Size, is_cursor: Bool) -> Style {
+  :holding(hold) = state.mode else return Style { reverse: is_cursor }
+  if at != hold.stream {
+    return Style { reverse: is_cursor, dim: not state.mill.allows(:swap(hold.stream, at)) }
+  }
+
+  if lane == state.lane {
+    Style { ..caution, reverse: is_cursor }
+  } else {
+    Style { dim: true, strike: true }
+  }
+}
+
 fn streams(state: App, lane: Lane, is_wide: Bool) {
-  members = state.mill.streams_in(lane)
+  members = rows_of(state, lane)
   cursor = if lane == state.lane { state.selected() } else { none }
-  pair(
-    "{members.size.with_noun("stream", "streams")}",
-    columns_of("kg/h", "prot", "ash", is_wide),
-    Style { dim: true, underline: true },
-  )
+  pair("Stream", columns_of("kg/h", "prot", "ash", is_wide), Style { dim: true, underline: true })
   if members.is_empty() {
-    ui.label("(none)", style: Style { dim: true, reverse: lane == state.lane })
+    return ui.label("(none)", style: Style { dim: true, reverse: lane == state.lane })
   }
 
   ui.with_size((_, rows) => {
@@ -124,7 +153,7 @@ fn streams(state: App, lane: Lane, is_wide: Bool) {
     first = window_start(members.size, room, members.find_where(at => cursor == at) else 0)
     visible = members[first..].first_items(room)
     for at in visible {
-      stream_row(state.mill.streams[at], is_wide, Style { reverse: cursor == at })
+      stream_row(state.mill.streams[at], is_wide, row_style(state, lane, at, cursor == at))
     }
 
     below = members.size - first - visible.size

@@ -198,6 +198,14 @@ pub fn Mill.apply(edit self, change: Change) {
   }
 }
 
+// The change that would undo this one.
+pub fn Mill.inverse(self, change: Change) -> Change {
+  match change {
+    :move(stream, _) => :move(stream, @streams[stream].lane)
+    :swap(_, _) => change
+  }
+}
+
 // The mill as it would be after a change.
 pub fn Mill.after(self, change: Change) -> Mill {
   require @allows(change)

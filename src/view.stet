@@ -1,35 +1,72 @@
 // What the screen shows, and what each key does.
 import extra/term_ui as ui
-import extra/tui { Key, Style }
+import extra/tui { Key, Run, Style }
 import ./app { App }
 import ./board
 import ./figures
 import ./mill { Mill }
+import ./wording
 
 // This runs again after every key, so change the state only inside a handler.
 pub fn show(edit state: App) {
-  title(state)
-  board.show(state)
+  ui.intercept_keys(_ => {
+    state.notice.clear()
+    false
+  })
+
+  preview = state.preview()
+  title(state, preview)
+  board.show(state, preview)
   ui.separator()
-  ui.label(if state.selected() is some(at) { describe_stream(state.mill, at) } else { "" })
-  arrow_keys(edit state)
-  if ui.is_pressed(:char('q'), help: "quit") { ui.quit() }
+  ui.label(if state.selected() is some(at) { wording.stream(state.mill, at) } else { "" })
+  message(state, preview)
+  match state.mode {
+    :browsing => browsing_keys(edit state)
+    :holding(_) => holding_keys(edit state)
+  }
+
   ui.key_help()
 }
 
-fn title(state: App) {
+fn title(state: App, preview: Mill) {
+  value = figures.money(preview.day_value())
+  figure = if state.pending() is none {
+    "Day's value {value}"
+  } else {
+    "Would be {value} ({figures.gain(preview.day_value() - state.mill.day_value())})"
+  }
+
   ui.row(padding: (1, 0), style: Style { reverse: true }, () => {
     ui.label("Flour Stream Divider · {figures.hours(state.mill.hours)} h", width: :fill)
-    ui.label("Day's value {figures.money(state.mill.day_value())}", style: Style { bold: true })
+    ui.label(figure, style: Style { bold: true })
   })
 }
 
-fn describe_stream(mill: Mill, at: Size) -> Text {
-  stream = mill.streams[at]
-  protein = figures.percent(stream.protein, figures.protein_places)
-  ash = figures.percent(stream.ash, figures.ash_places)
-  reach = stream.reach.map(lane => mill.products[lane].name).join(", ")
-  "{stream.name}: {figures.flow(stream.flow)} kg/h, protein {protein}, ash {ash} → {reach}"
+fn message(state: App, preview: Mill) {
+  if not state.notice.is_empty() { return ui.text(state.notice, style: board.caution) }
+  if state.pending() is some(change) {
+    ui.styled_text([
+      Run { text: "{wording.change(state.mill, change)}  " },
+      Run { text: wording.consequences(state.mill, preview), style: board.caution },
+    ])
+  } else if state.mode is :holding(_) {
+    ui.label("← → carry it to another lane, and then ↓ chooses a stream to swap it with.")
+  } else {
+    ui.label("")
+  }
+}
+
+fn browsing_keys(edit state: App) {
+  arrow_keys(edit state)
+  if ui.is_pressed(:char(' '), help: "pick up") or ui.is_pressed(:enter) { state.pick_up() }
+  if ui.is_pressed(:char('u'), help: "undo") { state.undo() }
+  if ui.is_pressed(:char('q'), help: "quit") { ui.quit() }
+}
+
+fn holding_keys(edit state: App) {
+  arrow_keys(edit state)
+  if ui.is_pressed(:enter, help: "put it here") or ui.is_pressed(:char(' ')) { state.accept() }
+  if ui.is_pressed(:escape, help: "put it back") { state.cancel() }
 }
 
 fn is_either(key: Key, letter: Char) -> Bool { ui.is_pressed(key) or ui.is_pressed(:char(letter)) }

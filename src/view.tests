@@ -1,7 +1,9 @@
 // A Session runs the view with no terminal.
 import extra/tui { Frame }
-import ./examples { mill_with, small_mill, stream, white }
+import ./examples { Sketch, brown, feed, mill_with, small_mill, stream, white }
+import ./mill { Stream }
 
+const escape = "\x1b"
 const down = "\x1b[B"
 const right = "\x1b[C"
 
@@ -57,4 +59,63 @@ test "lanes and streams that don't fit scroll with the cursor" {
   crowded = mill_with(List.filled_by(30, at => stream("S{at}", 10, 11, 0.4, white)))
   expect screen_of(crowded, "").contains("↑0 ↓")
   expect screen_of(crowded, "j".repeat(40)).contains("S29 10│")
+}
+
+fn mill_after(keys: Str) -> Mill {
+  var state = App.new(small_mill())
+  _ = frame_after(edit state, keys)
+  state.mill
+}
+
+test "a carried stream shows what it would earn, and changes nothing until Enter" {
+  screen = screen_after("l h")
+  expect screen.contains("Would be 9,500.00 (+300.00)") and screen.contains("+1,500.00│ -1,200.00│")
+  expect screen.contains("Move B1 from Brown to White")
+  expect mill_after("l h") == small_mill() and mill_after("l h{escape}") == small_mill()
+  expect mill_after("l h\r") == small_mill().after(:move(1, white))
+  expect mill_after("l hl\r") == small_mill()
+}
+
+test "the miller may spoil a grade by hand, and is told first" {
+  expect screen_after("lj h").contains("White: passes → off spec, Brown: passes → short")
+  expect mill_after("lj h\r") == small_mill().after(:move(2, white))
+}
+
+test "down chooses a stream to swap with, and up goes back to a move" {
+  expect screen_after(" ljjj").contains("Swap C1 (White) with B2 (Brown)")
+  expect mill_after(" ljj\r") == small_mill().after(:swap(0, 2))
+  expect mill_after(" ljkk\r") == small_mill().after(:move(0, brown))
+}
+
+test "a stream goes only where its spout reaches" {
+  expect mill_after(" lll\r") == small_mill().after(:move(0, brown))
+  expect mill_after("l lj\r") == small_mill().after(:move(1, feed))  // Bran can't swap with it.
+  expect screen_after("ll ").contains("The spout of Bran reaches no other lane.")
+  expect not screen_after("ll h").contains("reaches no other lane")
+
+  skipping = mill_with([Stream { ..stream("C1", 10, 11, 0.4, white), reach: [white, feed] }])
+  expect screen_of(skipping, " l").contains("Move C1 from White to Feed")
+  expect screen_of(skipping, "l ").contains("This lane has no stream to pick up.")
+}
+
+test "u undoes one change at a time" {
+  expect mill_after("l h\r ljj\ru") == small_mill().after(:move(1, white))
+  expect screen_after("u").contains("There's nothing to undo.")
+}
+
+test "any keys on any screen can all be undone" (
+  sketch: Sketch,
+  choices: List<u8>,
+  size: (u8, u8),
+) {
+  var state = App.new(sketch.mill()), session = ui.Session.new((size.0, size.1 % 50))
+  keys: List<Text> = ["h", "j", "k", "l", " ", "\r", "u", escape]
+  for choice in choices.first_items(30) {
+    session.send_keys(keys[choice % keys.size])
+    _ = session.render((edit provider) => with ui.View = edit provider { show(edit state) })
+  }
+
+  state.cancel()
+  for _ in 0..30 { state.undo() }
+  expect state.mill == sketch.mill()
 }
