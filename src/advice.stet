@@ -116,6 +116,10 @@ proof fn two_lanes_decide(before: Mill, after: Mill, from: Int, to: Int) {
   )
 }
 
+pub spec fn is_suggested(mill: Mill, found: Suggestion) -> Bool {
+  assess(mill, found.change) == found
+}
+
 // A list covers a change if it has it, or the change isn't worth suggesting.
 spec fn covers(found: [Suggestion], mill: Mill, change: Change) -> Bool {
   if assess(mill, change) is some(suggestion) { found.has(suggestion) }
@@ -123,7 +127,7 @@ spec fn covers(found: [Suggestion], mill: Mill, change: Change) -> Bool {
 
 // The best comes first. Of equals, a move comes before a swap, since it turns one spout.
 pub fn suggestions(mill: Mill) -> List<Suggestion> {
-  claim every found in result { assess(mill, found.change) == found }
+  claim every found in result { is_suggested(mill, found) }
   claim every stream in 0..mill.streams.size {
     every to in 0..mill.products.size { covers(result, mill, :move(stream, to)) }
   }
@@ -140,7 +144,7 @@ pub fn suggestions(mill: Mill) -> List<Suggestion> {
 }
 
 fn moves(mill: Mill) -> List<Suggestion> {
-  claim every found in result { assess(mill, found.change) == found }
+  claim every found in result { is_suggested(mill, found) }
   claim every stream in 0..mill.streams.size {
     every to in 0..mill.products.size { covers(result, mill, :move(stream, to)) }
   }
@@ -156,7 +160,7 @@ fn moves(mill: Mill) -> List<Suggestion> {
 }
 
 fn swaps(mill: Mill) -> List<Suggestion> {
-  claim every found in result { assess(mill, found.change) == found }
+  claim every found in result { is_suggested(mill, found) }
   claim every first in 0..mill.streams.size {
     every second in first + 1..mill.streams.size { covers(result, mill, :swap(first, second)) }
   }

@@ -1,16 +1,22 @@
 // The state of the interface, and what the miller can do to it. Nothing here knows about the
 // screen.
+import ./advice { Suggestion }
 import ./mill { Change, Lane, Mill }
+
+pub const nothing_to_suggest =
+  "No single move or swap raises the day's value without harming a grade."
 
 // A stream that has been picked up. It would go to the cursor's lane, in exchange for `partner` if
 // there is one.
 pub data Hold { stream: Size, partner: Size? = none }
 
-pub type Mode = browsing | holding(Hold)
+pub type Mode = browsing | holding(Hold) | advising(chosen: Size)
 
 // `mill` is the arrangement that the miller has accepted. A preview is never stored in it.
 pub type App {
   pub readonly mill: Mill,
+  // It's frozen because the state is copied at every key, and a large mill has many.
+  pub readonly suggestions: Frozen<List<Suggestion>>,
   pub readonly mode: Mode = :browsing,
   // The cursor's lane, and its row among that lane's streams.
   pub readonly lane: Lane = 0,
@@ -20,8 +26,12 @@ pub type App {
   // The answer to the last key, if it needs one.
   pub notice: Text = "",
 }
+  // What's suggested was worked out for the arrangement as it is now.
+  claim every found in @suggestions.value { advice.is_suggested(@mill, found) }
 
-pub fn App.new(take mill: Mill) -> App { App { mill } }
+pub fn App.new(take mill: Mill) -> App {
+  App { suggestions: Frozen.of(advice.suggestions(mill)), mill }
+}
 
 // The stream under the cursor, or none if its lane is empty. In a lane with too few streams it's
 // the last, and the row is remembered for the next lane.
@@ -36,6 +46,7 @@ pub fn App.pending(self) -> Change? {
   match @mode {
     :holding(hold) if hold.partner is some(partner) => :swap(hold.stream, partner)
     :holding(hold) if @mill.streams[hold.stream].lane != @lane => :move(hold.stream, @lane)
+    :advising(chosen) => @suggestions.value[chosen].change
     :holding(_) | :browsing => none
   }
 }
@@ -88,6 +99,13 @@ pub fn App.pick_up(edit self) {
   @mode = :holding(Hold { stream: at })
 }
 
+// Previews the suggestion at this position, with the cursor's lane as the one that it fills.
+pub fn App.consider(edit self, chosen: Size) {
+  found = @suggestions.value.get(chosen) else return @notice.add(nothing_to_suggest)
+  @lane = @mill.transfer(found.change).to
+  @mode = :advising(chosen)
+}
+
 pub fn App.accept(edit self) {
   change = @pending() else return @cancel()
   @undoing.push(@mill.inverse(change))
@@ -107,6 +125,7 @@ pub fn App.undo(edit self) {
 fn App.apply(edit self, change: Change) {
   // allow(slow-guard): it only looks through two spouts' reach.
   @mill.apply(change)
+  @suggestions = Frozen.of(advice.suggestions(@mill))
   @mode = :browsing
   match change {
     :move(stream, _) | :swap(stream, _) => @point_at(stream)

@@ -36,8 +36,9 @@ fn window_start(count: Int, room: Int, focus: Int) -> Int {
 }
 
 // The figures are those of `preview`, while the streams stay where they are until it's accepted.
-pub fn show(state: App, preview: Mill) {
-  ui.with_size((columns, _) => {
+pub fn show(state: App, preview: Mill, has_streams: Bool) {
+  height: ui.Length = if has_streams { :fill } else { :fit }
+  ui.with_size(height: height, (columns, _) => {
     count = state.mill.products.size
     shown = ((columns + 1) / (narrowest_lane + 1)).clamp(1, count)
     first = window_start(count, shown, state.lane)
@@ -53,7 +54,7 @@ pub fn show(state: App, preview: Mill) {
           pair("{before}{state.mill.products[lane].name}", after, style)
           summary(preview, lane)
           difference(preview.lane_value(lane) - state.mill.lane_value(lane))
-          streams(state, lane, is_wide)
+          if has_streams { streams(state, lane, is_wide) }
         })
       },
     )

@@ -16,13 +16,19 @@ pub fn show(edit state: App) {
 
   preview = state.preview()
   title(state, preview)
-  board.show(state, preview)
-  ui.separator()
-  ui.label(if state.selected() is some(at) { wording.stream(state.mill, at) } else { "" })
+  board.show(state, preview, has_streams: state.mode is not :advising(_))
+  if state.mode is :advising(chosen) {
+    suggestion_list(edit state, chosen)
+  } else {
+    ui.separator()
+    ui.label(if state.selected() is some(at) { wording.stream(state.mill, at) } else { "" })
+  }
+
   message(state, preview)
   match state.mode {
     :browsing => browsing_keys(edit state)
     :holding(_) => holding_keys(edit state)
+    :advising(chosen) => advising_keys(edit state, chosen)
   }
 
   ui.key_help()
@@ -51,14 +57,46 @@ fn message(state: App, preview: Mill) {
     ])
   } else if state.mode is :holding(_) {
     ui.label("← → carry it to another lane, and then ↓ chooses a stream to swap it with.")
+  } else if state.suggestions.value.first() is some(best) {
+    ui.label(
+      "Best: {wording.change(state.mill, best.change)}, {figures.gain(best.gain)}",
+      style: board.good,
+    )
   } else {
-    ui.label("")
+    ui.label(app.nothing_to_suggest, style: board.muted)
   }
+}
+
+fn suggestion_list(edit state: App, chosen: Size) {
+  found = state.suggestions
+  var selected = chosen
+  ui.panel("Suggestion {chosen + 1} of {found.value.size}", () => {
+    gain_width = figures.gain(found.value[0].gain).size
+    selected = ui.list("suggestions", found.value.size, chosen, at => {
+      gain = figures.gain(found.value[at].gain).pad_start(gain_width)
+      ui.label("{gain}  {wording.change(state.mill, found.value[at].change)}")
+    })
+  })
+
+  if selected != chosen { state.consider(selected) }
+}
+
+fn advising_keys(edit state: App, chosen: Size) {
+  if ui.is_pressed(:char('k')) and chosen > 0 { state.consider(chosen - 1) }
+  if ui.is_pressed(:char('j')) and chosen + 1 < state.suggestions.value.size {
+    state.consider(chosen + 1)
+  }
+
+  if is_either(:left, 'h') { state.step_across(-1) }
+  if is_either(:right, 'l') { state.step_across(1) }
+  if ui.is_pressed(:enter, help: "accept") { state.accept() }
+  if ui.is_pressed(:escape, help: "back") or ui.is_pressed(:char('s')) { state.cancel() }
 }
 
 fn browsing_keys(edit state: App) {
   arrow_keys(edit state)
   if ui.is_pressed(:char(' '), help: "pick up") or ui.is_pressed(:enter) { state.pick_up() }
+  if ui.is_pressed(:char('s'), help: "suggest") { state.consider(0) }
   if ui.is_pressed(:char('u'), help: "undo") { state.undo() }
   if ui.is_pressed(:char('q'), help: "quit") { ui.quit() }
 }

@@ -61,8 +61,8 @@ test "lanes and streams that don't fit scroll with the cursor" {
   expect screen_of(crowded, "j".repeat(40)).contains("S29 10│")
 }
 
-fn mill_after(keys: Str) -> Mill {
-  var state = App.new(small_mill())
+fn mill_after(keys: Str, start: Mill = small_mill()) -> Mill {
+  var state = App.new(start)
   _ = frame_after(edit state, keys)
   state.mill
 }
@@ -103,13 +103,34 @@ test "u undoes one change at a time" {
   expect screen_after("u").contains("There's nothing to undo.")
 }
 
+test "the best suggestion is always shown, and follows each change" {
+  expect screen_after("").contains("Best: Move B1 from Brown to White, +300.00")
+  expect screen_after("s\r").contains("No single move or swap raises")
+  expect screen_after("s\rs").contains("No single move or swap raises")
+  expect screen_after("s\ru").contains("Best: Move B1 from Brown to White, +300.00")
+}
+
+test "suggestions are previewed in turn, and Enter accepts the one that's chosen" {
+  mill = mill_with([
+    stream("C1", 1000, 11, 0.4, white),
+    stream("C2", 100, 11, 0.4, feed),
+    stream("C3", 400, 11, 0.4, feed),
+  ])
+  expect screen_of(mill, "s").contains("+1,200.00 Move C3 from Feed to White")
+  expect screen_of(mill, "s{down}").contains("Would be 6,300.00 (+300.00)")
+  expect screen_of(mill, "sjjj").contains("Suggestion 2 of 2")
+  expect mill_after("s{down}\r", mill) == mill.after(:move(1, white))
+  expect mill_after("sjkk\r", mill) == mill.after(:move(2, white))
+  expect mill_after("sj{escape}", mill) == mill
+}
+
 test "any keys on any screen can all be undone" (
   sketch: Sketch,
   choices: List<u8>,
   size: (u8, u8),
 ) {
   var state = App.new(sketch.mill()), session = ui.Session.new((size.0, size.1 % 50))
-  keys: List<Text> = ["h", "j", "k", "l", " ", "\r", "u", escape]
+  keys: List<Text> = ["h", "j", "k", "l", " ", "\r", "s", "u", escape]
   for choice in choices.first_items(30) {
     session.send_keys(keys[choice % keys.size])
     _ = session.render((edit provider) => with ui.View = edit provider { show(edit state) })
