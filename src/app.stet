@@ -15,6 +15,8 @@ pub type Mode = browsing | holding(Hold) | advising(chosen: Size)
 // `mill` is the arrangement that the miller has accepted. A preview is never stored in it.
 pub type App {
   pub readonly mill: Mill,
+  // The mill as its files have it.
+  pub readonly saved: Mill,
   // It's frozen because the state is copied at every key, and a large mill has many.
   pub readonly suggestions: Frozen<List<Suggestion>>,
   pub readonly mode: Mode = :browsing,
@@ -30,7 +32,7 @@ pub type App {
   claim every found in @suggestions.value { advice.is_suggested(@mill, found) }
 
 pub fn App.new(take mill: Mill) -> App {
-  App { suggestions: Frozen.of(advice.suggestions(mill)), mill }
+  App { suggestions: Frozen.of(advice.suggestions(mill)), saved: mill, mill }
 }
 
 // The stream under the cursor, or none if its lane is empty. In a lane with too few streams it's
@@ -120,6 +122,31 @@ pub fn App.cancel(edit self) {
 pub fn App.undo(edit self) {
   change = @undoing.pop() else return @notice.add("There's nothing to undo.")
   @apply(change)
+}
+
+pub fn App.is_saved(self) -> Bool { @mill.lanes() == @saved.lanes() }
+
+pub fn App.mark_saved(edit self) { @saved = @mill }
+
+// Starts again from newer tables. Each unsaved move is made again by name, where it still can be.
+pub fn App.reload(edit self, take fresh: Mill) {
+  var mill = copy fresh, undoing = List<Change>(), lost = List<Text>()
+  for at, stream in @mill.streams {
+    if stream.lane == @saved.streams[at].lane { continue }
+    if mill.move_named(stream.name, @mill.products[stream.lane].name) is some(change) {
+      undoing.push(mill.inverse(change))
+
+      // allow(slow-guard): it only looks through one spout's reach.
+      mill.apply(change)
+    } else if mill.settings().get(stream.name) != @mill.products[stream.lane].name {
+      lost.push(stream.name)
+    }
+  }
+
+  self = App { ..App.new(mill), saved: fresh, undoing, notice: "Reloaded the tables." }
+  if not lost.is_empty() {
+    @notice.add(" These can't go where you had put them: {lost.join(", ")}.")
+  }
 }
 
 fn App.apply(edit self, change: Change) {

@@ -7,11 +7,31 @@ import ./units { Hours }
 pub data FolderError { message: Text }
 
 pub fn load(folder: Path, hours: Hours) -> Mill {
-  tables.read_mill(
-    io.read_text("{folder}/{grades_file}"),
-    io.read_text("{folder}/{streams_file}"),
-    hours,
-  ) catch e {
+  explained(() => {
+    grades = io.read_text("{folder}/{grades_file}")
+    tables.read_mill(grades, io.read_text("{folder}/{streams_file}"), hours)
+  })
+}
+
+// `saved` is the mill that the folder is thought to hold. If it holds another, then `arranged` was
+// judged on figures that are out of date, and it isn't saved.
+pub fn save(folder: Path, saved: Mill, arranged: Mill) {
+  explained(() => {
+    grades = io.read_text("{folder}/{grades_file}")
+    io.update("{folder}/{streams_file}", wait: 5s, contents => {
+      streams = (contents else fail changed()).utf8() else fail changed()
+      if tables.read_mill(grades, streams, saved.hours) != saved { fail changed() }
+      tables.with_lanes(streams, saved, arranged).into_bytes()
+    })
+  })
+}
+
+fn changed() -> BadTable {
+  BadTable { message: "the tables have changed since they were read. Press r to reload them." }
+}
+
+fn explained<T>(work: fn() -> T fails BadTable | io.Error) -> T {
+  work() catch e {
     fail match e {
       BadTable(bad) => FolderError { message: bad.message }
       io.Error(problem) => FolderError { message: "{problem.unquoted()}" }

@@ -30,11 +30,32 @@ const time_to_stop = 5s
 // Esc and a quick second key are two keys, and the mouse is left for selecting text.
 fn screen_options() -> ui.Options { ui.Options { uses_alt: false, uses_mouse: false } }
 
+// A failure is only a notice, so that the arrangement isn't lost and the miller can try again.
+fn perform(edit state: App, request: view.Request, home: Path) {
+  match request {
+    :save => {
+      folder.save(home, state.saved, state.mill) catch e {
+        return state.notice.add("Not saved: {e.message}")
+      }
+
+      state.mark_saved()
+      state.notice.add("Saved the lanes in streams.csv.")
+    }
+    :reload => {
+      fresh = folder.load(home, state.mill.hours) catch e {
+        return state.notice.add("Not reloaded: {e.message}")
+      }
+
+      state.reload(fresh)
+    }
+  }
+}
+
 // Takes over the terminal, runs the view until it ends, and then puts the terminal back.
-fn run_on_screen(edit app: App) -> ui.Ending {
+fn run_on_screen(edit app: App, home: Path) -> ui.Ending {
   (ending, received) = terminal.full_screen(time_to_stop, screen => with ScreenIo = screen.io() {
     ui.run(edit app, screen_options(), (edit draft, edit provider) => with ui.View = edit provider {
-      view.show(edit draft)
+      view.show(edit draft, (edit state, request) => perform(edit state, request, home))
     })
   })
 
@@ -63,7 +84,7 @@ fn main() -> u8 {
   if options.print { return print_settings(loaded, local) }
 
   var app = App.new(loaded)
-  ending = run_on_screen(edit app) catch e {
+  ending = run_on_screen(edit app, options.folder.path()) catch e {
     return io.report(1, "flour-divider: can't use the terminal: {e}")
   }
 

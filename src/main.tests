@@ -1,7 +1,8 @@
 // These tests run the real main on a simulated machine.
 import extra/tui
 import server/scenarios {
-  CommandResult, HostProcess, becomes_true, run_command, start_command, write_file,
+  CommandResult, HostProcess, becomes_true, power_loss, read_file, run_command, set_disk_fault,
+  start_command, write_file,
 }
 import ./examples { small_grades, small_streams }
 
@@ -72,5 +73,102 @@ test "it says so if there's no terminal" with scenarios {
   at_the_mill(() => {
     ended = run_command("mill")
     expect ended.exit_code == 1 and ended.stderr.contains("can't use the terminal")
+  })
+}
+
+// The table after the one suggestion has been accepted.
+fn improved(streams: Str) -> Text {
+  streams.replace("0.6,White|Brown|Feed,Brown", "0.6,White|Brown|Feed,White")
+}
+
+test "w saves the lanes, each time, and they last through a power cut" with scenarios {
+  at_the_mill(() => {
+    running = open_screen()
+    press(running, "s\r", "unsaved")
+    expect read_file("mill/streams.csv") == small_streams
+    press(running, "w", "Saved the lanes")
+    expect not screen(running).contains("unsaved")
+    press(running, "u", "unsaved")
+    press(running, "w", "Saved the lanes")
+    expect read_file("mill/streams.csv") == small_streams
+
+    press(running, "s\r", "unsaved")
+    press(running, "w", "Saved the lanes")
+    power_loss()
+    expect read_file("mill/streams.csv") == improved(small_streams)
+  })
+}
+
+test "newer figures aren't overwritten, and reloading them keeps the miller's moves"
+    with scenarios {
+  at_the_mill(() => {
+    running = open_screen()
+    newer = small_streams.replace("C1,1000", "C0,100,11,0.4,White,White\nC1,1000")
+    write_file("mill/streams.csv", newer)
+    press(running, "s\rw", "Not saved: the tables have changed")
+    expect read_file("mill/streams.csv") == newer
+    press(running, "r", "Day's value 10,000.00")
+    press(running, "w", "Saved the lanes")
+    expect read_file("mill/streams.csv") == improved(newer)
+
+    write_file("mill/grades.csv", small_grades.replace("0.5", "0.4"))
+    press(running, "uw", "Not saved: the tables have changed")
+  })
+}
+
+test "a reload says what it couldn't read, or couldn't keep" with scenarios {
+  at_the_mill(() => {
+    running = open_screen()
+    write_file("mill/streams.csv", "name\n")
+    press(running, "s\rr", "Not reloaded: streams.csv: it needs a column named flow")
+    expect screen(running).contains("9,500.00")
+    write_file("mill/streams.csv", small_streams.replace("0.6,White|", "0.6,"))
+    press(running, "r", "These can't go where you had put them: B1.")
+    expect screen(running).contains("9,200.00")
+  })
+}
+
+test "of two millers who save at once, one is saved and the other is told" with scenarios {
+  at_the_mill(() => {
+    millers = [open_screen(), open_screen()]
+    press(millers[0], "s\r", "unsaved")
+    press(millers[1], "lj l\r", "unsaved")
+    for miller in millers { miller.type_text("w") }
+    is_answered = becomes_true(10s, () => {
+      millers.any(miller => screen(miller).contains("Saved the lanes"))
+        and millers.any(miller => screen(miller).contains("Not saved: the tables have changed"))
+    })
+
+    expect is_answered
+    other = small_streams.replace("0.9,White|Brown|Feed,Brown", "0.9,White|Brown|Feed,Feed")
+    is_first = screen(millers[0]).contains("Saved the lanes")
+    expect read_file("mill/streams.csv") == if is_first { improved(small_streams) } else { other }
+  })
+}
+
+test "after a full disk, the save can be tried again" with scenarios {
+  at_the_mill(() => {
+    running = open_screen()
+    set_disk_fault(:full)
+    press(running, "s\rw", "Not saved")
+    expect read_file("mill/streams.csv") == small_streams and screen(running).contains("unsaved")
+    set_disk_fault(:ok)
+    press(running, "w", "Saved the lanes")
+    expect read_file("mill/streams.csv") == improved(small_streams)
+  })
+}
+
+test "whatever fails during a save, the table is the old one or the new one" with scenarios {
+  at_the_mill(() => {
+    running = open_screen()
+    press(running, "s\r", "unsaved")
+    _ = simulate(() => {
+      running.type_text("w")
+      scenarios.wait(10s)
+    })
+
+    kept = read_file("mill/streams.csv")
+    expect kept == improved(small_streams)
+      or (kept == small_streams and not screen(running).contains("Saved the lanes"))
   })
 }

@@ -70,6 +70,12 @@ pub fn Mill.feed(self) -> Lane { @products.size - 1 }
 // Each stream's lane.
 pub fn Mill.lanes(self) -> List<Lane> { @streams.map(stream => stream.lane) }
 
+// The name of each stream's product, by the stream's name. Unlike positions, these still mean the
+// same after the tables are edited.
+pub fn Mill.settings(self) -> Map<Text, Text> {
+  Map.of(@streams, stream => (stream.name, @products[stream.lane].name))
+}
+
 pub fn Mill.streams_in(self, lane: Lane) -> List<Size> {
   var found = List<Size>()
   for at, stream in @streams {
@@ -137,6 +143,13 @@ pub fn Mill.allows(self, change: Change) -> Bool {
       and @can_send(first, @streams[second].lane)
       and @can_send(second, @streams[first].lane)
   }
+}
+
+// Returns none unless this mill has both names, and allows the move.
+pub fn Mill.move_named(self, stream_name: Str, product_name: Str) -> Change? {
+  stream = try @streams.find_where(stream => stream.name == stream_name)
+  to = try @products.find_where(product => product.name == product_name)
+  if @can_send(stream, to) { :move(stream, to) } else { none }
 }
 
 // A change touches two lanes. `net` is the flour that one loses and the other gains, which for a

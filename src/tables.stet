@@ -17,8 +17,8 @@ const stream_columns: List<Text> = ["name", "flow", "protein", "ash", "reach", "
 // The message says which file and line.
 pub data BadTable { message: Text }
 
-// `number` is the one that a spreadsheet shows. `cells` are trimmed, and keyed by column.
-data Row { file: Text, number: Size, cells: Map<Text, Text> }
+// `number` is the one that a spreadsheet shows.
+data Row { file: Text, number: Size, headings: List<Text>, cells: List<Text> }
 
 pub fn read_mill(grades_text: Str, streams_text: Str, hours: Hours) -> Mill {
   var built = read_grades(grades_text, hours), names = Set<Text>()
@@ -34,6 +34,21 @@ pub fn read_mill(grades_text: Str, streams_text: Str, hours: Hours) -> Mill {
   }
 
   built
+}
+
+// Returns the table that `saved` was read from, with the lanes of `arranged`. Only the cells that
+// differ are written, so the miller's other columns and formatting stay as they are.
+pub fn with_lanes(streams_text: Str, saved: Mill, arranged: Mill) -> Text {
+  var changes = List<csv.Change>()
+  for at, row in read_rows(streams_file, streams_text, stream_columns) {
+    lane = arranged.streams[at].lane
+    if lane == saved.streams[at].lane { continue }
+    changes.push(:set(row.number, row.position("lane"), arranged.products[lane].name))
+  }
+
+  csv.with_changes(streams_text, csv.Writer.for_programs(','), changes) catch _ {
+    panic("the text has just been read, and has these rows")
+  }
 }
 
 fn read_grades(text: Str, hours: Hours) -> Mill {
@@ -66,9 +81,7 @@ fn read_rows(file: Str, text: Str, columns: [Text]) -> List<Row> {
 
     while reader.next() {
       if reader.row.all(cell => cell.is_blank()) { continue }
-      var cells = Map<Text, Text>()
-      for at, name in reader.names { cells[name] = unicode.trim(reader.row[at]) }
-      rows.push(Row { file, number: reader.row_number, cells })
+      rows.push(Row { file, number: reader.row_number, headings: reader.names, cells: reader.row })
     }
   } catch csv.ParseError(e) {
     fail BadTable { message: "{file}, line {e.line}: {e.kind.message()}" }
@@ -81,9 +94,11 @@ fn Row.problem(self, what: Str) -> BadTable {
   BadTable { message: "{@file}, row {@number}: {what}" }
 }
 
-fn Row.cell(self, column: Str) -> Str {
-  @cells.get(column) else panic("read_rows checks that each column is there")
+fn Row.position(self, column: Str) -> Size {
+  @headings.find_where(heading => heading == column) else panic("read_rows checks the columns")
 }
+
+fn Row.cell(self, column: Str) -> Str { unicode.trim(@cells[@position(column)]) }
 
 fn Row.new_name(self, edit taken: Set<Text>) -> Text {
   name = @cell("name")

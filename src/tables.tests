@@ -1,4 +1,4 @@
-import ./examples { small_grades, small_mill, small_streams }
+import ./examples { small_grades, small_mill, small_streams, white }
 
 test "the files describe the mill" {
   expect read_mill(small_grades, small_streams, 10) == small_mill()
@@ -9,6 +9,25 @@ test "it takes what a spreadsheet saves, in any order of columns, with feed anyw
     + ",Feed,200,,,,,\r\n10, White ,500.00,10,12,,0.5,\"Smith, J\"\r\n,,,,,,,\r\n5,Brown,400,12,,,1,\r\n"
   streams = small_streams.replace("White|Brown,White", "brown | WHITE|Brown, white")
   expect read_mill(grades, streams, 10) == small_mill()
+}
+
+test "saving changes the lanes, and no other byte" {
+  before = "\u{feff}name,lane,flow,protein,ash,reach,note\r\n,,,,,,\r\n\r\n"
+    + "A, brown ,1.50,11,0.4,White|Brown,\"two\nlines\"\r\nB,Brown,2,11,0.4,White|Brown,=1\r\n"
+  saved = read_mill(small_grades, before, 10)
+  expect with_lanes(before, saved, saved) == before
+  expect with_lanes(before, saved, saved.after(:move(1, white)))
+    == before.replace("B,Brown", "B,White")
+}
+
+test "a saved lane reads back, whatever its name" {
+  name = each("=Fine", "-00", "Fine, white", `12" mesh`, "Mąka")
+  quoted = `"` + name.replace(`"`, `""`) + `"`
+  grades = small_grades.replace("White", quoted)
+  streams = "name,flow,protein,ash,reach,lane\nA,1,11,0.4,\"Feed|{quoted[1..]},Feed"
+  saved = read_mill(grades, streams, 10)
+  arranged = saved.after(:move(0, white))
+  expect read_mill(grades, with_lanes(streams, saved, arranged), 10) == arranged
 }
 
 fn refusal(grades: Str, streams: Str) -> Text {

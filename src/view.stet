@@ -7,8 +7,11 @@ import ./figures
 import ./mill { Mill }
 import ./wording
 
+// What the miller can ask for that needs the files.
+pub type Request = save | reload
+
 // This runs again after every key, so change the state only inside a handler.
-pub fn show(edit state: App) {
+pub fn show(edit state: App, perform: fn(edit App, Request)) {
   ui.intercept_keys(_ => {
     state.notice.clear()
     false
@@ -26,7 +29,7 @@ pub fn show(edit state: App) {
 
   message(state, preview)
   match state.mode {
-    :browsing => browsing_keys(edit state)
+    :browsing => browsing_keys(edit state, perform)
     :holding(_) => holding_keys(edit state)
     :advising(chosen) => advising_keys(edit state, chosen)
   }
@@ -43,7 +46,8 @@ fn title(state: App, preview: Mill) {
   }
 
   ui.row(padding: (1, 0), style: Style { reverse: true }, () => {
-    ui.label("Flour Stream Divider · {figures.hours(state.mill.hours)} h", width: :fill)
+    unsaved = if state.is_saved() { "" } else { " · unsaved" }
+    ui.label("Flour Stream Divider · {figures.hours(state.mill.hours)} h{unsaved}", width: :fill)
     ui.label(figure, style: Style { bold: true })
   })
 }
@@ -93,11 +97,13 @@ fn advising_keys(edit state: App, chosen: Size) {
   if ui.is_pressed(:escape, help: "back") or ui.is_pressed(:char('s')) { state.cancel() }
 }
 
-fn browsing_keys(edit state: App) {
+fn browsing_keys(edit state: App, perform: fn(edit App, Request)) {
   arrow_keys(edit state)
   if ui.is_pressed(:char(' '), help: "pick up") or ui.is_pressed(:enter) { state.pick_up() }
   if ui.is_pressed(:char('s'), help: "suggest") { state.consider(0) }
   if ui.is_pressed(:char('u'), help: "undo") { state.undo() }
+  if ui.is_pressed(:char('w'), help: "save") { perform(edit state, :save) }
+  if ui.is_pressed(:char('r'), help: "reload") { perform(edit state, :reload) }
   if ui.is_pressed(:char('q'), help: "quit") { ui.quit() }
 }
 

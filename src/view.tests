@@ -7,10 +7,12 @@ const escape = "\x1b"
 const down = "\x1b[B"
 const right = "\x1b[C"
 
+fn no_files(edit _state: App, _request: Request) {}
+
 fn frame_after(edit state: App, keys: Str, size: (Int, Int) = (80, 24)) -> Frame {
   var session = ui.Session.new(size)
   session.send_keys(keys, uses_alt: false)
-  session.render((edit provider) => with ui.View = edit provider { show(edit state) })
+  session.render((edit provider) => with ui.View = edit provider { show(edit state, no_files) })
 }
 
 // The screen's text, with each run of spaces as one.
@@ -133,7 +135,9 @@ test "any keys on any screen can all be undone" (
   keys: List<Text> = ["h", "j", "k", "l", " ", "\r", "s", "u", escape]
   for choice in choices.first_items(30) {
     session.send_keys(keys[choice % keys.size])
-    _ = session.render((edit provider) => with ui.View = edit provider { show(edit state) })
+    _ = session.render((edit provider) => with ui.View = edit provider {
+      show(edit state, no_files)
+    })
   }
 
   state.cancel()
