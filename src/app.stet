@@ -10,13 +10,21 @@ pub const nothing_to_suggest =
 // there is one.
 pub data Hold { stream: Size, partner: Size? = none }
 
-pub type Mode = browsing | holding(Hold) | advising(chosen: Size)
+pub type Mode =
+  | browsing
+  | holding(Hold)
+  | advising(chosen: Size)
+  | reading(title: Text, page: Text)
+  | leaving
 
 // `mill` is the arrangement that the miller has accepted. A preview is never stored in it.
 pub type App {
   pub readonly mill: Mill,
   // The mill as its files have it.
   pub readonly saved: Mill,
+  // The settings when the program started, and when it last printed them.
+  pub readonly opening: Map<Text, Text>,
+  printed: Map<Text, Text>,
   // It's frozen because the state is copied at every key, and a large mill has many.
   pub readonly suggestions: Frozen<List<Suggestion>>,
   pub readonly mode: Mode = :browsing,
@@ -32,7 +40,13 @@ pub type App {
   claim every found in @suggestions.value { advice.is_suggested(@mill, found) }
 
 pub fn App.new(take mill: Mill) -> App {
-  App { suggestions: Frozen.of(advice.suggestions(mill)), saved: mill, mill }
+  App {
+    suggestions: Frozen.of(advice.suggestions(mill)),
+    saved: mill,
+    opening: mill.settings(),
+    printed: mill.settings(),
+    mill,
+  }
 }
 
 // The stream under the cursor, or none if its lane is empty. In a lane with too few streams it's
@@ -49,7 +63,7 @@ pub fn App.pending(self) -> Change? {
     :holding(hold) if hold.partner is some(partner) => :swap(hold.stream, partner)
     :holding(hold) if @mill.streams[hold.stream].lane != @lane => :move(hold.stream, @lane)
     :advising(chosen) => @suggestions.value[chosen].change
-    :holding(_) | :browsing => none
+    :holding(_) | :browsing | :reading(_, _) | :leaving => none
   }
 }
 
@@ -128,6 +142,15 @@ pub fn App.is_saved(self) -> Bool { @mill.lanes() == @saved.lanes() }
 
 pub fn App.mark_saved(edit self) { @saved = @mill }
 
+// Settings that haven't changed don't need a new sheet.
+pub fn App.is_printed(self) -> Bool { @mill.settings() == @printed }
+
+pub fn App.mark_printed(edit self) { @printed = @mill.settings() }
+
+pub fn App.read(edit self, title: Str, page: Str) { @mode = :reading(title, page) }
+
+pub fn App.ask_to_leave(edit self) { @mode = :leaving }
+
 // Starts again from newer tables. Each unsaved move is made again by name, where it still can be.
 pub fn App.reload(edit self, take fresh: Mill) {
   var mill = copy fresh, undoing = List<Change>(), lost = List<Text>()
@@ -143,7 +166,15 @@ pub fn App.reload(edit self, take fresh: Mill) {
     }
   }
 
-  self = App { ..App.new(mill), saved: fresh, undoing, notice: "Reloaded the tables." }
+  self = App {
+    ..App.new(mill),
+    saved: fresh,
+    opening: @opening,
+    printed: @printed,
+    undoing,
+    notice: "Reloaded the tables.",
+  }
+
   if not lost.is_empty() {
     @notice.add(" These can't go where you had put them: {lost.join(", ")}.")
   }

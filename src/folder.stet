@@ -1,8 +1,10 @@
-// The mill's folder, which has its two tables.
+// The mill's folder, which has its two tables and the sheet of spout settings.
 import io
 import ./mill { Mill }
 import ./tables { BadTable, grades_file, streams_file }
 import ./units { Hours }
+
+pub const sheet_file = "spouts.txt"
 
 pub data FolderError { message: Text }
 
@@ -24,6 +26,10 @@ pub fn save(folder: Path, saved: Mill, arranged: Mill) {
       tables.with_lanes(streams, saved, arranged).into_bytes()
     })
   })
+}
+
+pub fn write_sheet(folder: Path, sheet: Str) {
+  explained(() => io.save("{folder}/{sheet_file}", sheet))
 }
 
 fn changed() -> BadTable {

@@ -31,7 +31,7 @@ const time_to_stop = 5s
 fn screen_options() -> ui.Options { ui.Options { uses_alt: false, uses_mouse: false } }
 
 // A failure is only a notice, so that the arrangement isn't lost and the miller can try again.
-fn perform(edit state: App, request: view.Request, home: Path) {
+fn perform(edit state: App, request: view.Request, home: Path, local: zone.Zone) {
   match request {
     :save => {
       folder.save(home, state.saved, state.mill) catch e {
@@ -40,6 +40,12 @@ fn perform(edit state: App, request: view.Request, home: Path) {
 
       state.mark_saved()
       state.notice.add("Saved the lanes in streams.csv.")
+    }
+    :print => {
+      page = sheet.settings(state.mill, state.opening, time_stamp(local))
+      folder.write_sheet(home, page) catch e { return state.notice.add("Not printed: {e.message}") }
+      state.mark_printed()
+      if state.mode is not :leaving { state.read("Written to {folder.sheet_file}", page) }
     }
     :reload => {
       fresh = folder.load(home, state.mill.hours) catch e {
@@ -52,10 +58,10 @@ fn perform(edit state: App, request: view.Request, home: Path) {
 }
 
 // Takes over the terminal, runs the view until it ends, and then puts the terminal back.
-fn run_on_screen(edit app: App, home: Path) -> ui.Ending {
+fn run_on_screen(edit app: App, home: Path, local: zone.Zone) -> ui.Ending {
   (ending, received) = terminal.full_screen(time_to_stop, screen => with ScreenIo = screen.io() {
     ui.run(edit app, screen_options(), (edit draft, edit provider) => with ui.View = edit provider {
-      view.show(edit draft, (edit state, request) => perform(edit state, request, home))
+      view.show(edit draft, (edit state, request) => perform(edit state, request, home, local))
     })
   })
 
@@ -65,7 +71,7 @@ fn run_on_screen(edit app: App, home: Path) -> ui.Ending {
 }
 
 fn print_settings(mill: Mill, local: zone.Zone) -> u8 {
-  io.write_stdout(sheet.settings(mill, mill.lanes(), time_stamp(local))) catch e {
+  io.write_stdout(sheet.settings(mill, mill.settings(), time_stamp(local))) catch e {
     return io.report(1, "flour-divider: can't print: {e}")
   }
 
@@ -84,8 +90,12 @@ fn main() -> u8 {
   if options.print { return print_settings(loaded, local) }
 
   var app = App.new(loaded)
-  ending = run_on_screen(edit app, options.folder.path()) catch e {
+  ending = run_on_screen(edit app, options.folder.path(), local) catch e {
     return io.report(1, "flour-divider: can't use the terminal: {e}")
+  }
+
+  if ending is :interrupted and not app.is_saved() {
+    Log.line("flour-divider: the lanes weren't saved")
   }
 
   match ending {

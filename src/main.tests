@@ -172,3 +172,54 @@ test "whatever fails during a save, the table is the old one or the new one" wit
       or (kept == small_streams and not screen(running).contains("Saved the lanes"))
   })
 }
+
+test "p writes the sheet and shows it, and a save or a reload doesn't lose which spouts to turn"
+    with scenarios {
+  at_the_mill(() => {
+    running = open_screen()
+    press(running, "s\rwrp", "Written to spouts.txt")
+    expect screen(running).contains("<- TURN from Brown")
+    page = read_file("mill/spouts.txt") else panic("there's no sheet")
+    expect page.contains("B1       300  White   <- TURN from Brown\n") and page.count("TURN") == 1
+    running.type_text("\rq")
+    expect running.wait_for_exit(1s) == 0
+  })
+}
+
+test "a change that was only previewed isn't printed, and a sheet that can't be written is reported"
+    with scenarios {
+  at_the_mill(() => {
+    running = open_screen()
+    press(running, "spsp", "Written to spouts.txt")
+    expect read_file("mill/spouts.txt") is some(page) and page.contains("B1       300  Brown\n")
+    set_disk_fault(:full)
+    press(running, "\rs\rp", "Not printed")
+    press(running, "q", "haven't been printed")
+  })
+}
+
+test "q asks about what isn't saved or printed, and ends once it is" with scenarios {
+  at_the_mill(() => {
+    running = open_screen()
+    press(running, "s\rq", "The lanes haven't been saved.")
+    press(running, "w", "Saved the lanes")
+    expect screen(running).contains("These spout settings haven't been printed.")
+    running.type_text("p")
+    expect running.wait_for_exit(1s) == 0
+    expect read_file("mill/streams.csv") == improved(small_streams)
+    expect read_file("mill/spouts.txt") is some(page) and page.contains("TURN")
+  })
+}
+
+test "leaving without saving changes no file" with scenarios {
+  at_the_mill(() => {
+    for (keys, code) in [("qy", 0), ("\x03", 130)] {
+      running = open_screen()
+      press(running, "s\r", "unsaved")
+      running.type_text(keys)
+      expect running.wait_for_exit(1s) == code
+      expect running.terminal_output().contains("the lanes weren't saved") == (code == 130)
+      expect read_file("mill/streams.csv") == small_streams and read_file("mill/spouts.txt") is none
+    }
+  })
+}

@@ -1,13 +1,12 @@
 // The sheet of spout settings that's handed to the next shift.
 import unicode
 import ./figures
-import ./mill { Lane, Mill }
+import ./mill { Mill }
 
-// `was` has each stream's lane before the miller's changes, so that those spouts stand out.
-pub fn settings(mill: Mill, was: [Lane], printed_at: Str) -> Text {
-  require was.size == mill.streams.size
-
-  "SPOUT SETTINGS FOR THE NEXT SHIFT\nPrinted {printed_at}\n\n{warnings(mill)}{spouts(mill, was)}\n"
+// `was` has the settings from before the miller's changes, so that those spouts stand out.
+pub fn settings(mill: Mill, was: Map<Text, Text>, printed_at: Str) -> Text {
+  "SPOUT SETTINGS FOR THE NEXT SHIFT\nPrinted {printed_at}. Check every spout.\n\n"
+    + "{warnings(mill)}{spouts(mill, was)}\n"
     + "Expected in a day of {figures.hours(mill.hours)} hours\n{products(mill)}\n"
     + "Day's value: {figures.money(mill.day_value())}\n"
 }
@@ -26,11 +25,15 @@ fn warnings(mill: Mill) -> Text {
   if text.is_empty() { text } else { "{text}\n" }
 }
 
-fn spouts(mill: Mill, was: [Lane]) -> Text {
+fn spouts(mill: Mill, was: Map<Text, Text>) -> Text {
   var rows: List<List<Text>> = [["Spout", "kg/h", "Set to"]]
-  for at, stream in mill.streams {
-    var row: List<Text> = [stream.name, figures.flow(stream.flow), mill.products[stream.lane].name]
-    if was[at] != stream.lane { row.push("<- TURN from {mill.products[was[at]].name}") }
+  for stream in mill.streams {
+    product = mill.products[stream.lane].name
+    var row: List<Text> = [stream.name, figures.flow(stream.flow), product]
+    if was.get(stream.name) is some(before) and before != product {
+      row.push("<- TURN from {before}")
+    }
+
     rows.push(row)
   }
 

@@ -1,10 +1,10 @@
 import ./examples { Sketch, feed, small_mill, white }
 
 test "the sheet has every spout, marks those to turn, and says what to expect" {
-  expect settings(small_mill().after(:move(1, white)), small_mill().lanes(), "2027-01-07 06:00")
+  expect settings(small_mill().after(:move(1, white)), small_mill().settings(), "2027-01-07 06:00")
     == """
       SPOUT SETTINGS FOR THE NEXT SHIFT
-      Printed 2027-01-07 06:00
+      Printed 2027-01-07 06:00. Check every spout.
 
       Spout   kg/h  Set to
       C1     1,000  White
@@ -24,14 +24,15 @@ test "the sheet has every spout, marks those to turn, and says what to expect" {
 }
 
 test "it warns of each grade that doesn't pass" {
-  text = settings(small_mill().after(:move(2, white)), small_mill().lanes(), "")
+  text = settings(small_mill().after(:move(2, white)), small_mill().settings(), "")
   expect text.contains("WARNING: White is outside its limits, and is valued as feed.\n")
   expect text.contains("WARNING: Brown is short of its order.\n")
 }
 
 test "each spout is listed once, with its lane" (sketch: Sketch) {
   mill = sketch.mill()
-  lines = settings(mill, mill.lanes(), "").lines().map(line => line.words().map(word => Text(word)))
+  lines =
+    settings(mill, mill.settings(), "").lines().map(line => line.words().map(word => Text(word)))
   for stream in mill.streams {
     own = lines.filter(words => words.first() == stream.name)
     expect own.map(words => words.last() else "") == [mill.products[stream.lane].name]

@@ -8,7 +8,7 @@ import ./mill { Mill }
 import ./wording
 
 // What the miller can ask for that needs the files.
-pub type Request = save | reload
+pub type Request = save | reload | print
 
 // This runs again after every key, so change the state only inside a handler.
 pub fn show(edit state: App, perform: fn(edit App, Request)) {
@@ -32,6 +32,8 @@ pub fn show(edit state: App, perform: fn(edit App, Request)) {
     :browsing => browsing_keys(edit state, perform)
     :holding(_) => holding_keys(edit state)
     :advising(chosen) => advising_keys(edit state, chosen)
+    :reading(heading, page) => page_dialog(edit state, heading, page)
+    :leaving => leaving_dialog(edit state, perform)
   }
 
   ui.key_help()
@@ -102,9 +104,42 @@ fn browsing_keys(edit state: App, perform: fn(edit App, Request)) {
   if ui.is_pressed(:char(' '), help: "pick up") or ui.is_pressed(:enter) { state.pick_up() }
   if ui.is_pressed(:char('s'), help: "suggest") { state.consider(0) }
   if ui.is_pressed(:char('u'), help: "undo") { state.undo() }
+  if ui.is_pressed(:char('p'), help: "print") { perform(edit state, :print) }
   if ui.is_pressed(:char('w'), help: "save") { perform(edit state, :save) }
   if ui.is_pressed(:char('r'), help: "reload") { perform(edit state, :reload) }
-  if ui.is_pressed(:char('q'), help: "quit") { ui.quit() }
+  if ui.is_pressed(:char('q'), help: "quit") { state.ask_to_leave() }
+}
+
+fn page_dialog(edit state: App, heading: Str, page: Str) {
+  ui.dialog("page", heading, width: :fill, height: :fill, () => {
+    ui.scroll("text", () => for line in page.lines() { ui.text(line) })
+    if ui.is_pressed(:escape) or ui.is_pressed(:enter) or ui.is_pressed(:char('q')) {
+      state.cancel()
+    }
+
+    ui.label("↑ ↓ scroll  escape close", style: board.muted)
+  })
+}
+
+// The program ends as soon as nothing is left to save or print.
+fn leaving_dialog(edit state: App, perform: fn(edit App, Request)) {
+  if state.is_saved() and state.is_printed() { return ui.quit() }
+  ui.dialog("leave", "Before you go", width: :fixed(56), () => {
+    if not state.is_saved() {
+      ui.text("The lanes haven't been saved.")
+      if ui.is_pressed(:char('w'), help: "save") { perform(edit state, :save) }
+    }
+
+    if not state.is_printed() {
+      ui.text("These spout settings haven't been printed.")
+      if ui.is_pressed(:char('p'), help: "print") { perform(edit state, :print) }
+    }
+
+    if ui.is_pressed(:char('y'), help: "quit anyway") { ui.quit() }
+    if ui.is_pressed(:escape, help: "stay") { state.cancel() }
+    ui.label("")
+    ui.key_help()
+  })
 }
 
 fn holding_keys(edit state: App) {
