@@ -10,6 +10,27 @@ import ./wording
 // What the miller can ask for that needs the files.
 pub type Request = save | reload | print
 
+const help = """
+  ← → ↑ ↓   Choose a stream. So do h, j, k and l.
+  Space     Pick it up. ← → carry it to a lane that its spout reaches,
+            and ↓ chooses a stream there to swap it with. The figures
+            show what would happen. Enter accepts, and Esc puts it back.
+  s         List the moves and swaps that pay and harm no grade.
+  u         Undo the last change.
+  p         Print the spout settings to spouts.txt.
+  w         Save the lanes in streams.csv.
+  r         Reload the tables, and keep your moves.
+  q         Quit.
+
+  Protein and ash are percentages, weighted by flow, with the grade's
+  limits below them. Tonnes and value are for a day. ▲ marks a figure
+  that's too high, and ▼ one that's too low.
+
+  passes    Within its limits, and its order is met.
+  short     Within its limits, but below its order.
+  off spec  Outside its limits, so it's valued as feed.
+  """
+
 // This runs again after every key, so change the state only inside a handler.
 pub fn show(edit state: App, perform: fn(edit App, Request)) {
   ui.intercept_keys(_ => {
@@ -107,6 +128,7 @@ fn browsing_keys(edit state: App, perform: fn(edit App, Request)) {
   if ui.is_pressed(:char('p'), help: "print") { perform(edit state, :print) }
   if ui.is_pressed(:char('w'), help: "save") { perform(edit state, :save) }
   if ui.is_pressed(:char('r'), help: "reload") { perform(edit state, :reload) }
+  if ui.is_pressed(:char('?'), help: "help") { state.read("Help", help) }
   if ui.is_pressed(:char('q'), help: "quit") { state.ask_to_leave() }
 }
 

@@ -126,13 +126,21 @@ test "suggestions are previewed in turn, and Enter accepts the one that's chosen
   expect mill_after("sj{escape}", mill) == mill
 }
 
+test "the keys and the help fit a standard screen, and no key acts behind the help" {
+  expect screen_after("")
+    .contains("space pick up s suggest u undo p print w save r reload ? help q quit")
+  expect screen_after("?").contains("Choose a stream")
+    and screen_after("?").contains("so it's valued as feed")
+  expect screen_after("?l h{escape}") == screen_after("")
+}
+
 test "any keys on any screen can all be undone" (
   sketch: Sketch,
   choices: List<u8>,
   size: (u8, u8),
 ) {
   var state = App.new(sketch.mill()), session = ui.Session.new((size.0, size.1 % 50))
-  keys: List<Text> = ["h", "j", "k", "l", " ", "\r", "s", "u", escape]
+  keys: List<Text> = ["h", "j", "k", "l", " ", "\r", "s", "u", "?", escape]
   for choice in choices.first_items(30) {
     session.send_keys(keys[choice % keys.size])
     _ = session.render((edit provider) => with ui.View = edit provider {
