@@ -1,6 +1,4 @@
 // Types into the built program, PROGRAM, on a terminal of its own, and checks what it draws.
-//
-// Keep this to starting, a key or two and quitting. Test whole screens with a ui.Session.
 import exec
 import io
 import net
@@ -19,7 +17,9 @@ fn wait_for(terminal: net.Conn, edit screen: tui.Pane, text: Str) {
   }
 }
 
-fn main() {
+// Starts the program on the mill in the working folder, and types each step's keys once the screen
+// shows the step before's text. Then it types `last_keys`, which should end the program.
+fn play(steps: [(Str, Str)], last_keys: Str) {
   program = settings.program("PROGRAM") else panic("PROGRAM isn't set")
   options = exec.Start {
     input: :terminal,
@@ -29,17 +29,53 @@ fn main() {
     input_permit: exec.any_input(),
   }
 
-  io.save("grades.csv", grades)
-  io.save("streams.csv", streams)
   :started(child) = exec.start("{program} .", options) else panic("it didn't start")
   terminal = Exec.stream(child, :input) else panic("it has no terminal")
   var screen = tui.Pane.new(80, 24, 0)
-  wait_for(terminal, edit screen, "119,894.40")
-  terminal.add("l".bytes)
-  wait_for(terminal, edit screen, "Break 1: 520 kg/h")
-  terminal.add("q".bytes)
+  for (keys, text) in steps {
+    terminal.add(keys.bytes)
+    wait_for(terminal, edit screen, text)
+  }
+
+  terminal.add(last_keys.bytes)
 
   // Read to the end, since it can't end while the terminal's buffer is full.
   while tasks.limit_waits(10s, () => terminal.next()) is not none {}
   if not exec.wait_for_end(child) is :exited(0) { panic("it didn't end cleanly") }
+}
+
+fn check_file(path: Path, text: Str) {
+  if not io.read_text(path).contains(text) { panic("a file doesn't have {text}") }
+}
+
+fn sample_mill() {
+  io.save("grades.csv", grades)
+  io.save("streams.csv", streams)
+  play([("", "119,894.40"), ("s", "Suggestion 1 of 12"), ("\r", "Day's value 120,441.60")], "qwp")
+  check_file("streams.csv", "Grader 1,380,12.1,0.47,Patent|Bakers,Patent\n")
+  check_file("spouts.txt", "Patent   <- TURN from Bakers\n")
+}
+
+// A thousand streams that each reach fifty grades, with the largest flows and prices.
+fn huge_mill() {
+  var grade_rows = "name,price,protein_min,protein_max,ash_min,ash_max,order\nFeed,1,,,,,\n"
+  for at in 0..50 {
+    grade_rows.add("G{at},{1_000_000_000 - at},,100,,100,1000\n")
+  }
+
+  reach = List.filled_by(50, at => "G{at}").join("|")
+  var stream_rows = "name,flow,protein,ash,reach,lane\n"
+  for at in 0..1000 {
+    stream_rows.add("S{at},{1_000_000 - at},100,100,{reach},G{at % 50}\n")
+  }
+
+  io.save("grades.csv", grade_rows)
+  io.save("streams.csv", stream_rows)
+  play([("", "Best: Move S49 from G49 to G0"), ("s\r", "Best: Move S99 from G49 to G0")], "qwp")
+  check_file("spouts.txt", "G0      <- TURN from G49\n")
+}
+
+fn main() {
+  sample_mill()
+  huge_mill()
 }
