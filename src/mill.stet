@@ -85,7 +85,15 @@ pub fn Mill.streams_in(self, lane: Lane) -> List<Size> {
   found
 }
 
-pub fn Mill.status(self, lane: Lane) -> Status { @products[lane].status(@blends[lane], @hours) }
+pub fn Mill.status(self, lane: Lane) -> Status {
+  claim (result is :outside_limits) == not is_within_limits(@products[lane], @blends[lane])
+  claim if result is not :outside_limits {
+    (result is :short)
+      == (@blends[lane].flow * @hours.units < @products[lane].order.units * 100_000)
+  }
+
+  @products[lane].status(@blends[lane], @hours)
+}
 
 pub fn Mill.price_of(self, lane: Lane, blend: Blend) -> Price {
   @products[lane].price_for(blend, @products[@feed()].price)
@@ -136,6 +144,13 @@ pub fn Mill.can_send(self, stream: Size, to: Lane) -> Bool {
 }
 
 pub fn Mill.allows(self, change: Change) -> Bool {
+  // Nothing is refused that turns a spout and leaves each one within its reach.
+  claim if is_about(self, change) {
+    result
+      == ((any at, stream in @streams { lane_after(@streams, change, at) != stream.lane })
+        and every at, stream in @streams { stream.reach.has(lane_after(@streams, change, at)) })
+  }
+
   match change {
     :move(stream, to) => @can_send(stream, to)
     :swap(first, second) => first < @streams.size
@@ -164,6 +179,14 @@ pub fn Mill.transfer(self, change: Change) -> Transfer {
       to: @streams[second].lane,
       net: @streams[first].blend().minus(@streams[second].blend()),
     }
+  }
+}
+
+// The streams and the lane that a change names are in this mill.
+spec fn is_about(mill: Mill, change: Change) -> Bool {
+  match change {
+    :move(stream, to) => stream < mill.streams.size and to < mill.products.size
+    :swap(first, second) => first < mill.streams.size and second < mill.streams.size
   }
 }
 
