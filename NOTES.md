@@ -16,3 +16,20 @@
 5. A suggestion raises the day's value by just what it says, and no safe move or swap that pays is missed.
 6. The printed settings are the arrangement that I accepted, with each spout on them once.
 7. Saving never damages my figures, or overwrites ones that changed while I was working.
+
+## Other rules
+- A figure that's exactly on a limit or an order passes.
+- An empty lane counts as within its limits, so no suggestion starts it with flour that's off spec.
+  A suggestion may empty a grade that has no order.
+- By hand, the miller may spoil a grade or leave it short. The preview and the sheet say so.
+- A figure that misses its limit or its order is rounded away from it, so it never looks like a
+  pass. Money is rounded to the cent, so the lanes can add up to a few cents off the day's value.
+- Of suggestions that gain the same, moves come before swaps.
+- Figures are read exactly or refused: flows and orders have up to 3 decimals and go to a million,
+  percentages up to 4 decimals, and prices up to 2 and go to a billion. None is negative.
+- Names must differ by more than case. A grade's can't have a `|`. Feed is always the last lane.
+- Saving is refused if either table's figures have changed since they were read. Reloading makes
+  the unsaved moves again by name, lists any that it can't, and forgets the rest of the undo history.
+- The sheet marks the spouts to turn against the settings when the program started, so `--print`
+  marks none. It has the local time.
+- `q` asks first if changes aren't saved or printed. Ctrl-C or a signal leaves without saving.
