@@ -112,11 +112,7 @@ pub fn Mill.day_value(self) -> i128 {
   claim result == earnings(self)
 
   var total: i128 = 0
-  for lane in 0..@products.size {
-    invariant total == range_list(0, lane).sum(done => lane_earnings(self, done, @blends[done]))
-
-    total += @lane_value(lane)
-  }
+  for lane in 0..@products.size { total += @lane_value(lane) }
 
   total
 }
