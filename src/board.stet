@@ -30,6 +30,17 @@ table verdict_mark(verdict: Verdict) -> Str {
   :over   => "▲"
 }
 
+// In a currency with long prices, fewer lanes are shown, so that no figure or status is cut.
+fn lane_width(mill: Mill) -> Int {
+  var width = narrowest_lane
+  for lane, product in mill.products {
+    width = max(width, "off spec {figures.price(product.price)}/t".size)
+    width = max(width, "Value {figures.money(mill.lane_value(lane))}".size)
+  }
+
+  width
+}
+
 // The first of `room` items to show, out of `count`, so that `focus` is near the middle.
 fn window_start(count: Int, room: Int, focus: Int) -> Int {
   max(min(focus - room / 2, count - room), 0)
@@ -40,7 +51,7 @@ pub fn show(state: App, preview: Mill, has_streams: Bool) {
   height: ui.Length = if has_streams { :fill } else { :fit }
   ui.with_size(height: height, (columns, _) => {
     count = state.mill.products.size
-    shown = ((columns + 1) / (narrowest_lane + 1)).clamp(1, count)
+    shown = ((columns + 1) / (lane_width(state.mill) + 1)).clamp(1, count)
     first = window_start(count, shown, state.lane)
     is_wide = (columns + 1) / shown > wide_lane
     ui.row(

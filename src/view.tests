@@ -2,6 +2,7 @@
 import extra/tui { Frame }
 import ./examples { Sketch, brown, feed, mill_with, small_mill, stream, white }
 import ./mill { Stream }
+import ./product { Product }
 
 const escape = "\x1b"
 const down = "\x1b[B"
@@ -61,6 +62,14 @@ test "lanes and streams that don't fit scroll with the cursor" {
   crowded = mill_with(List.filled_by(30, at => stream("S{at}", 10, 11, 0.4, white)))
   expect screen_of(crowded, "").contains("↑0 ↓")
   expect screen_of(crowded, "j".repeat(40)).contains("S29 10│")
+}
+
+test "long prices widen the lanes" {
+  var mill =
+    Mill.new(List.filled_by(4, at => Product { name: "G{at}", price: 12_500_000 }), "Feed", 1, 24)
+  mill.add_stream(stream("C1", 5000, 11, 0.4, white))
+  screen = screen_of(mill, "")
+  expect screen.contains("passes 12,500,000/t│") and screen.contains("Value 1,500,000,000.00│")
 }
 
 fn mill_after(keys: Str, start: Mill = small_mill()) -> Mill {
