@@ -19,7 +19,7 @@ pub fn Stream.blend(self) -> Blend { Blend.of(@flow, @protein, @ash) }
 // Streams are named by their position in `Mill.streams`.
 pub type Change = move(stream: Size, to: Lane) | swap(first: Size, second: Size)
 
-// `blends` has the running totals of each lane. The last product is animal feed.
+// `blends` has the running totals of each lane.
 pub type Mill {
   pub readonly products: List<Product>,
   pub readonly streams: List<Stream>,
@@ -27,6 +27,9 @@ pub type Mill {
   pub readonly hours: Hours,
 }
   claim @products.size > 0 and @blends.size == @products.size
+
+  // The last product is animal feed.
+  claim takes_anything(@products[@products.size - 1])
 
   // Each stream is in a lane that exists, and that its spout can reach.
   claim every stream in @streams {
@@ -38,6 +41,17 @@ pub type Mill {
 
   // No flour is lost or counted twice.
   claim @blends.sum(blend => blend.flow) == @streams.sum(stream => stream.flow.units)
+
+  // Feed keeps its place and its price, and each grade its limits and its order.
+  claim every method { @products == old @products and @hours == old @hours }
+
+spec fn takes_anything(product: Product) -> Bool {
+  product.protein.low == 0
+    and product.protein.high == 100
+    and product.ash.low == 0
+    and product.ash.high == 100
+    and product.order == 0
+}
 
 pub spec fn is_blend_of(blend: Blend, streams: [Stream], lane: Int) -> Bool {
   blend.flow == streams.sum(s => if s.lane == lane { s.flow.units } else { 0 })
@@ -53,6 +67,9 @@ pub fn Mill.new(
   feed_price: Price,
   hours: Hours,
 ) -> Mill {
+  claim result.products == old grades + [Product { name: feed_name, price: feed_price }]
+  claim result.streams.is_empty() and result.hours == hours
+
   grades.push(Product { name: feed_name, price: feed_price })
   Mill { blends: List.filled(grades.size, Blend {}), products: grades, streams: [], hours }
 }
@@ -92,8 +109,13 @@ pub fn Mill.status(self, lane: Lane) -> Status {
       == (@blends[lane].flow * @hours.units < @products[lane].order.units * 100_000)
   }
 
+  claim if result is :passes | :empty { (result is :empty) == (@blends[lane].flow == 0) }
+
   @products[lane].status(@blends[lane], @hours)
 }
+
+// Whatever is sent to feed, it's never off spec or short.
+pub proof fn feed_never_fails(mill: Mill) { claim mill.status(mill.feed()) is :passes | :empty }
 
 pub fn Mill.price_of(self, lane: Lane, blend: Blend) -> Price {
   @products[lane].price_for(blend, @products[@feed()].price)
