@@ -231,16 +231,32 @@ pub spec fn leads_to(before: Mill, change: Change, after: Mill) -> Bool {
     }
 }
 
+// The two mills differ at most in where their spouts are set.
+pub spec fn has_same_figures(mill: Mill, other: Mill) -> Bool {
+  mill.products == other.products
+    and mill.hours == other.hours
+    and mill.streams.size == other.streams.size
+    and every at, stream in mill.streams {
+      stream == Stream { ..other.streams[at], lane: stream.lane }
+    }
+}
+
+// The spouts that the change names are turned, and nothing else is different.
+pub spec fn turns_into(before: Mill, change: Change, after: Mill) -> Bool {
+  has_same_figures(after, before)
+    and every at, stream in after.streams { stream.lane == lane_after(before.streams, change, at) }
+}
+
+// The totals follow from the streams, so they keep no trace of how an arrangement was reached.
+pub proof fn lanes_decide(mill: Mill, other: Mill) {
+  require has_same_figures(mill, other)
+  claim (mill == other)
+    == every at, stream in mill.streams { stream.lane == other.streams[at].lane }
+}
+
 pub fn Mill.apply(edit self, change: Change) {
   require @allows(change)
-  claim leads_to(old self, change, self)
-
-  // The spouts that the change names are turned, and nothing else is different.
-  claim @streams.size == old @streams.size
-  claim every at, stream in @streams {
-    stream.lane == lane_after(old @streams, change, at)
-      and stream == Stream { ..(old @streams)[at], lane: stream.lane }
-  }
+  claim turns_into(old self, change, self) and leads_to(old self, change, self)
 
   match change {
     :move(stream, to) => @send(stream, to)
@@ -254,6 +270,10 @@ pub fn Mill.apply(edit self, change: Change) {
 
 // The change that would undo this one.
 pub fn Mill.inverse(self, change: Change) -> Change {
+  claim if @allows(change) {
+    @after(change).allows(result) and @after(change).after(result) == self
+  }
+
   match change {
     :move(stream, _) => :move(stream, @streams[stream].lane)
     :swap(_, _) => change
@@ -263,6 +283,7 @@ pub fn Mill.inverse(self, change: Change) -> Change {
 // The mill as it would be after a change.
 pub fn Mill.after(self, change: Change) -> Mill {
   require @allows(change)
+  claim turns_into(self, change, result) and leads_to(self, change, result)
 
   var changed = copy self
   changed.apply(change)
