@@ -1,5 +1,7 @@
 // Finds the single moves and swaps that raise the day's value and harm no grade.
-import ./mill { Change, Lane, Mill, Transfer, earnings, is_within_limits, lane_earnings, leads_to }
+import ./mill {
+  Change, Lane, Mill, Transfer, earnings, is_within_limits, lane_earnings, leads_to, turns_into,
+}
 import ./product { Blend }
 
 // `gain` is in the units of `Mill.day_value`.
@@ -120,9 +122,10 @@ pub spec fn is_suggested(mill: Mill, found: Suggestion) -> Bool {
   assess(mill, found.change) == found
 }
 
-// A list covers a change if it has it, or the change isn't worth suggesting.
+// A list covers a change if it has it, or the change was found not to be worth suggesting.
 spec fn covers(found: [Suggestion], mill: Mill, change: Change) -> Bool {
-  if assess(mill, change) is some(suggestion) { found.has(suggestion) }
+  assess(mill, change) returns _
+    and if assess(mill, change) is some(suggestion) { found.has(suggestion) }
 }
 
 // The best comes first. Of equals, a move comes before a swap, since it turns one spout.
@@ -141,6 +144,23 @@ pub fn suggestions(mill: Mill) -> List<Suggestion> {
   var found = moves(mill) + swaps(mill)
   found.sort_by(suggestion => -suggestion.gain)
   found
+}
+
+// Whatever improvement the miller could make by hand, some suggestion gives that arrangement.
+pub proof fn nothing_is_missed(before: Mill, change: Change, after: Mill) {
+  require before.allows(change) and turns_into(before, change, after)
+  require leads_to(before, change, after) and is_improvement(before, after)
+  claim any found in suggestions(before) { turns_into(before, found.change, after) }
+
+  // The search tries each pair of streams in only one order.
+  spec tried: Change = match change {
+    :swap(first, second) if second < first => :swap(second, first)
+    else => change
+  }
+
+  assessment_is_right(before, tried, after)
+  prove turns_into(before, tried, after)
+  prove if suggestions(before) returns found { covers(found, before, tried) }
 }
 
 fn moves(mill: Mill) -> List<Suggestion> {

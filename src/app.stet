@@ -39,6 +39,9 @@ pub type App {
   // What's suggested was worked out for the arrangement as it is now.
   claim every found in @suggestions.value { advice.is_suggested(@mill, found) }
 
+  // It's all that the search finds, in the search's order.
+  claim @suggestions.value == advice.suggestions(@mill)
+
 pub fn App.new(take mill: Mill) -> App {
   App {
     suggestions: Frozen.of(advice.suggestions(mill)),
