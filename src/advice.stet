@@ -52,7 +52,7 @@ spec fn keeps_grade(mill: Mill, lane: Int, blend: Blend) -> Bool {
   }
 }
 
-spec fn is_improvement(before: Mill, after: Mill) -> Bool {
+pub spec fn is_improvement(before: Mill, after: Mill) -> Bool {
   earnings(after) > earnings(before)
     and every lane, blend in after.blends { keeps_grade(before, lane, blend) }
 }

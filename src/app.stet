@@ -1,7 +1,7 @@
 // The state of the interface, and what the miller can do to it. Nothing here knows about the
 // screen.
 import ./advice { Suggestion }
-import ./mill { Change, Lane, Mill }
+import ./mill { Change, Lane, Mill, earnings, turns_into }
 
 pub const nothing_to_suggest =
   "No single move or swap raises the day's value without harming a grade."
@@ -42,6 +42,19 @@ pub type App {
   // It's all that the search finds, in the search's order.
   claim @suggestions.value == advice.suggestions(@mill)
 
+  // A held stream is over a lane that it reaches, and over a stream only if they can swap.
+  claim @lane < @mill.products.size
+  claim if @mode is :holding(hold) { can_hold(@mill, hold, @lane) }
+  claim if @mode is :advising(chosen) { chosen < @suggestions.value.size }
+
+spec fn can_hold(mill: Mill, hold: Hold, lane: Lane) -> Bool {
+  hold.stream < mill.streams.size
+    and mill.streams[hold.stream].reach.has(lane)
+    and if hold.partner is some(partner) {
+      mill.allows(:swap(hold.stream, partner)) and mill.streams[partner].lane == lane
+    }
+}
+
 pub fn App.new(take mill: Mill) -> App {
   App {
     suggestions: Frozen.of(advice.suggestions(mill)),
@@ -62,6 +75,8 @@ pub fn App.selected(self) -> Size? {
 
 // The change that Enter would make.
 pub fn App.pending(self) -> Change? {
+  claim if result is some(change) { @mill.allows(change) }
+
   match @mode {
     :holding(hold) if hold.partner is some(partner) => :swap(hold.stream, partner)
     :holding(hold) if @mill.streams[hold.stream].lane != @lane => :move(hold.stream, @lane)
@@ -72,6 +87,9 @@ pub fn App.pending(self) -> Change? {
 
 // The mill as Enter would leave it.
 pub fn App.preview(self) -> Mill {
+  claim if @pending() is some(change) { turns_into(@mill, change, result) } else { result == @mill }
+  claim if @mode is :holding(hold) { result.streams[hold.stream].lane == @lane }
+
   if @pending() is some(change) { @mill.after(change) } else { @mill }
 }
 
@@ -126,14 +144,23 @@ pub fn App.consider(edit self, chosen: Size) {
 }
 
 pub fn App.accept(edit self) {
+  claim @mill == (old self).preview() and @mode is :browsing
+
+  // Taking a suggestion earns just what it said, and harms no grade.
+  claim if (old @mode) is :advising(chosen) {
+    advice.is_improvement(old @mill, @mill)
+      and earnings(@mill) == earnings(old @mill) + (old @suggestions).value[chosen].gain
+  }
+
   change = @pending() else return @cancel()
+  spec before = @mill
   @undoing.push(@mill.inverse(change))
   @apply(change)
+  proof advice.assessment_is_right(before, change, @mill)
 }
 
 pub fn App.cancel(edit self) {
-  if @mode is :holding(hold) { @point_at(hold.stream) }
-  @mode = :browsing
+  if @mode is :holding(hold) { @point_at(hold.stream) } else { @mode = :browsing }
 }
 
 pub fn App.undo(edit self) {
@@ -193,7 +220,9 @@ fn App.apply(edit self, change: Change) {
   }
 }
 
+// Goes back to browsing, with the cursor on this stream.
 fn App.point_at(edit self, stream: Size) {
+  @mode = :browsing
   @lane = @mill.streams[stream].lane
   @row = @mill.streams_in(@lane).find(stream) else panic("a stream is in its own lane")
 }

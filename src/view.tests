@@ -161,3 +161,39 @@ test "any keys on any screen can all be undone" (
   for _ in 0..30 { state.undo() }
   expect state.mill == sketch.mill()
 }
+
+table Arrow | key: Str {
+  left      | "h"
+  down      | "\x1b[B"
+  up        | "\x1b[A"
+  right     | "l"
+}
+
+// The miller goes to a stream, picks it up or opens the suggestions, and then chooses a change.
+data Attempt { before: [Arrow; 2], is_by_hand: Bool, after: [Arrow; 3] }
+
+fn Attempt.keys(self) -> Text {
+  start = if @is_by_hand { " " } else { "s" }
+  @before.map(arrow => arrow.key).join("") + start + @after.map(arrow => arrow.key).join("")
+}
+
+// The rows from each lane's status down to its value.
+fn lane_figures(screen: Str) -> Text { screen.lines()[2..10].join("\n") }
+
+test "Enter gives the figures that were on the screen" (sketch: Sketch, attempts: [Attempt; 3]) {
+  var state = App.new(sketch.mill())
+  for attempt in attempts {
+    shown = squeezed(frame_after(edit state, attempt.keys()))
+    change = state.pending() else {
+      state.cancel()
+      continue
+    }
+
+    before = state.mill
+    expect shown.contains(wording.change(before, change))
+    accepted = squeezed(frame_after(edit state, "\r"))
+    expect state.mill == before.after(change)
+    expect lane_figures(accepted) == lane_figures(shown) and lane_figures(shown).count("Value") == 4
+    expect shown.contains("Would be {figures.money(state.mill.day_value())} (")
+  }
+}
