@@ -1,6 +1,7 @@
 // The state of the interface, and what the miller can do to it. Nothing here knows about the
 // screen.
 import ./advice { Suggestion }
+import ./history { History }
 import ./mill { Change, Lane, Mill, earnings, turns_into }
 
 pub const nothing_to_suggest =
@@ -31,8 +32,7 @@ pub type App {
   // The cursor's lane, and its row among that lane's streams.
   pub readonly lane: Lane = 0,
   row: Size = 0,
-  // The changes that undo the miller's, with the latest last.
-  undoing: List<Change> = [],
+  history: History,
   // The answer to the last key, if it needs one.
   pub notice: Text = "",
 }
@@ -47,6 +47,14 @@ pub type App {
   claim if @mode is :holding(hold) { can_hold(@mill, hold, @lane) }
   claim if @mode is :advising(chosen) { chosen < @suggestions.value.size }
 
+  // Every change can be undone.
+  claim @history.ends_at(@mill)
+
+  // Looking, previewing, saving and printing leave the arrangement and its history alone.
+  claim every method except [accept, undo, reload] {
+    @mill == old @mill and @history.earlier == old @history.earlier
+  }
+
 spec fn can_hold(mill: Mill, hold: Hold, lane: Lane) -> Bool {
   hold.stream < mill.streams.size
     and mill.streams[hold.stream].reach.has(lane)
@@ -56,11 +64,14 @@ spec fn can_hold(mill: Mill, hold: Hold, lane: Lane) -> Bool {
 }
 
 pub fn App.new(take mill: Mill) -> App {
+  claim result.mill == old mill and result.saved == old mill and result.history.earlier.is_empty()
+
   App {
     suggestions: Frozen.of(advice.suggestions(mill)),
     saved: mill,
     opening: mill.settings(),
     printed: mill.settings(),
+    history: History.new(),
     mill,
   }
 }
@@ -145,6 +156,7 @@ pub fn App.consider(edit self, chosen: Size) {
 
 pub fn App.accept(edit self) {
   claim @mill == (old self).preview() and @mode is :browsing
+  claim @history.earlier == old @history.earlier + if @mill == old @mill { [] } else { [old @mill] }
 
   // Taking a suggestion earns just what it said, and harms no grade.
   claim if (old @mode) is :advising(chosen) {
@@ -154,18 +166,29 @@ pub fn App.accept(edit self) {
 
   change = @pending() else return @cancel()
   spec before = @mill
-  @undoing.push(@mill.inverse(change))
-  @apply(change)
+  @mode = :browsing
+  @history.make(edit @mill, change)
+  @suggestions = Frozen.of(advice.suggestions(@mill))
+  @point_at(change.stream())
   proof advice.assessment_is_right(before, change, @mill)
 }
 
 pub fn App.cancel(edit self) {
-  if @mode is :holding(hold) { @point_at(hold.stream) } else { @mode = :browsing }
+  if replace(edit @mode, :browsing) is :holding(hold) { @point_at(hold.stream) }
 }
 
 pub fn App.undo(edit self) {
-  change = @undoing.pop() else return @notice.add("There's nothing to undo.")
-  @apply(change)
+  // It gives back the arrangement before the latest change that hasn't been undone.
+  claim if (old @history.earlier).is_empty() {
+    @mill == old @mill and @history.earlier.is_empty()
+  } else {
+    @history.earlier + [@mill] == old @history.earlier
+  }
+
+  change = @history.undo(edit @mill) else return @notice.add("There's nothing to undo.")
+  @mode = :browsing
+  @suggestions = Frozen.of(advice.suggestions(@mill))
+  @point_at(change.stream())
 }
 
 pub fn App.is_saved(self) -> Bool { @mill.lanes() == @saved.lanes() }
@@ -183,14 +206,16 @@ pub fn App.ask_to_leave(edit self) { @mode = :leaving }
 
 // Starts again from newer tables. Each unsaved move is made again by name, where it still can be.
 pub fn App.reload(edit self, take fresh: Mill) {
-  var mill = copy fresh, undoing = List<Change>(), lost = List<Text>()
+  // Undoing all of those moves gives what the tables have.
+  claim (@history.earlier.first() else @mill) == old fresh
+
+  var mill = copy fresh, moves = History.new(), lost = List<Text>()
   for at, stream in @mill.streams {
+    invariant moves.ends_at(mill) and (moves.earlier.first() else mill) == fresh
+
     if stream.lane == @saved.streams[at].lane { continue }
     if mill.move_named(stream.name, @mill.products[stream.lane].name) is some(change) {
-      undoing.push(mill.inverse(change))
-
-      // allow(slow-guard): it only looks through one spout's reach.
-      mill.apply(change)
+      moves.make(edit mill, change)
     } else if mill.settings().get(stream.name) != @mill.products[stream.lane].name {
       lost.push(stream.name)
     }
@@ -201,7 +226,7 @@ pub fn App.reload(edit self, take fresh: Mill) {
     saved: fresh,
     opening: @opening,
     printed: @printed,
-    undoing,
+    history: moves,
     notice: "Reloaded the tables.",
   }
 
@@ -210,19 +235,9 @@ pub fn App.reload(edit self, take fresh: Mill) {
   }
 }
 
-fn App.apply(edit self, change: Change) {
-  // allow(slow-guard): it only looks through two spouts' reach.
-  @mill.apply(change)
-  @suggestions = Frozen.of(advice.suggestions(@mill))
-  @mode = :browsing
-  match change {
-    :move(stream, _) | :swap(stream, _) => @point_at(stream)
-  }
-}
-
-// Goes back to browsing, with the cursor on this stream.
 fn App.point_at(edit self, stream: Size) {
-  @mode = :browsing
+  proved require @mode is :browsing
+
   @lane = @mill.streams[stream].lane
   @row = @mill.streams_in(@lane).find(stream) else panic("a stream is in its own lane")
 }

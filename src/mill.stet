@@ -19,6 +19,13 @@ pub fn Stream.blend(self) -> Blend { Blend.of(@flow, @protein, @ash) }
 // Streams are named by their position in `Mill.streams`.
 pub type Change = move(stream: Size, to: Lane) | swap(first: Size, second: Size)
 
+// The stream that's moved, or the first of the two that are swapped.
+pub fn Change.stream(self) -> Size {
+  match self {
+    :move(stream, _) | :swap(stream, _) => stream
+  }
+}
+
 // `blends` has the running totals of each lane.
 pub type Mill {
   pub readonly products: List<Product>,
