@@ -2,7 +2,7 @@
 // screen.
 import ./advice { Suggestion }
 import ./history { History }
-import ./mill { Change, Lane, Mill, earnings, turns_into }
+import ./mill { Change, Lane, Mill, earnings, has_same_figures, turns_into }
 
 pub const nothing_to_suggest =
   "No single move or swap raises the day's value without harming a grade."
@@ -47,6 +47,9 @@ pub type App {
   claim if @mode is :holding(hold) { can_hold(@mill, hold, @lane) }
   claim if @mode is :advising(chosen) { chosen < @suggestions.value.size }
 
+  // The miller can only turn spouts, and never changes a figure.
+  claim has_same_figures(@mill, @saved)
+
   // Every change can be undone.
   claim @history.ends_at(@mill)
 
@@ -54,6 +57,8 @@ pub type App {
   claim every method except [accept, undo, reload] {
     @mill == old @mill and @history.earlier == old @history.earlier
   }
+
+  claim every method except [mark_saved, reload] { @saved == old @saved }
 
 spec fn can_hold(mill: Mill, hold: Hold, lane: Lane) -> Bool {
   hold.stream < mill.streams.size
@@ -191,7 +196,11 @@ pub fn App.undo(edit self) {
   @point_at(change.stream())
 }
 
-pub fn App.is_saved(self) -> Bool { @mill.lanes() == @saved.lanes() }
+pub fn App.is_saved(self) -> Bool {
+  claim result == (@mill == @saved)
+
+  @mill.lanes() == @saved.lanes()
+}
 
 pub fn App.mark_saved(edit self) { @saved = @mill }
 
@@ -207,7 +216,7 @@ pub fn App.ask_to_leave(edit self) { @mode = :leaving }
 // Starts again from newer tables. Each unsaved move is made again by name, where it still can be.
 pub fn App.reload(edit self, take fresh: Mill) {
   // Undoing all of those moves gives what the tables have.
-  claim (@history.earlier.first() else @mill) == old fresh
+  claim (@history.earlier.first() else @mill) == old fresh and @saved == old fresh
 
   var mill = copy fresh, moves = History.new(), lost = List<Text>()
   for at, stream in @mill.streams {

@@ -18,6 +18,16 @@ pub fn load(folder: Path, hours: Hours) -> Mill {
 // `saved` is the mill that the folder is thought to hold. If it holds another, then `arranged` was
 // judged on figures that are out of date, and it isn't saved.
 pub fn save(folder: Path, saved: Mill, arranged: Mill) {
+  claim before tables.with_lanes(text, from, to) {
+    from == saved
+      and to == arranged
+      and last tables.read_mill(_, text, _) returned found
+      and found == saved
+  }
+
+  claim if succeeds { io.update returned _ }
+  claim never uses files except [files.read, io.update]
+
   explained(() => {
     grades = io.read_text("{folder}/{grades_file}")
     io.update("{folder}/{streams_file}", wait: 5s, contents => {
@@ -29,6 +39,8 @@ pub fn save(folder: Path, saved: Mill, arranged: Mill) {
 }
 
 pub fn write_sheet(folder: Path, sheet: Str) {
+  claim if succeeds { io.save returned _ }
+
   explained(() => io.save("{folder}/{sheet_file}", sheet))
 }
 

@@ -15,6 +15,15 @@ import ./sheet
 import ./units { Hours }
 import ./view
 
+// Nothing writes to a file but saving the lanes and printing the sheet.
+claim never uses files except [files.read, folder.save, folder.write_sheet]
+
+// Both go through `perform`, so its claims cover the whole program.
+claim never uses folder.save except [perform]
+claim never uses folder.write_sheet except [perform]
+claim never uses App.mark_saved except [perform]
+claim never uses App.mark_printed except [perform]
+
 // Divides a mill's flour streams among its grades. FOLDER has grades.csv and streams.csv.
 data Options {
   folder: cli.File,
@@ -32,6 +41,20 @@ fn screen_options() -> ui.Options { ui.Options { uses_alt: false, uses_mouse: fa
 
 // A failure is only a notice, so that the arrangement isn't lost and the miller can try again.
 fn perform(edit state: App, request: view.Request, home: Path, local: zone.Zone) {
+  // What's saved or printed is the accepted arrangement, and never a preview.
+  claim before folder.save(_, saved, arranged) {
+    request is :save and saved == old state.saved and arranged == old state.mill
+  }
+
+  claim before sheet.settings(printed, _, _) { printed == old state.mill }
+  claim before folder.write_sheet(_, page) {
+    request is :print and last sheet.settings returned made and made == page
+  }
+
+  // Neither counts as done until the file has been written.
+  claim before App.mark_saved(_) { folder.save returned _ }
+  claim before App.mark_printed(_) { folder.write_sheet returned _ }
+
   match request {
     :save => {
       folder.save(home, state.saved, state.mill) catch e {
