@@ -1,5 +1,5 @@
 // Mills that several modules' tests share.
-import ./mill { Lane, Mill, Stream }
+import ./mill { Change, Lane, Mill, Stream }
 import ./product { Limits, Product }
 import ./units { Flow, Hundredths, Percent, TenThousandths, Thousandths }
 
@@ -56,11 +56,11 @@ pub data Sketch { grades: [GradeSketch; 3], streams: List<StreamSketch> }
 fn percent(hundredths: Int) -> Percent { TenThousandths.units(hundredths * 100) }
 
 // Its grades' prices lie on both sides of the price of feed.
-pub fn Sketch.mill(self) -> Mill {
+pub fn Sketch.mill(self, grade_names: [Str; 3] = ["G0", "G1", "G2"]) -> Mill {
   var grades = List<Product>()
   for at, grade in @grades {
     grades.push(Product {
-      name: "G{at}",
+      name: grade_names[at],
       price: Hundredths.units(10_000 * (grade.price + 1)),
       protein: Limits {
         low: percent(800 + 50 * grade.protein),
@@ -86,6 +86,22 @@ pub fn Sketch.mill(self) -> Mill {
   }
 
   built
+}
+
+// Each pick chooses one of the moves and swaps that are possible at that point.
+pub fn rearranged(take mill: Mill, picks: [u8]) -> Mill {
+  for pick in picks {
+    var changes = List<Change>()
+    for at in 0..mill.streams.size {
+      for to in 0..mill.products.size { changes.push(:move(at, to)) }
+      for other in 0..mill.streams.size { changes.push(:swap(at, other)) }
+    }
+
+    changes.retain(change => mill.allows(change))
+    if not changes.is_empty() { mill = mill.after(changes[pick % changes.size]) }
+  }
+
+  mill
 }
 
 // `small_mill`, as its files.

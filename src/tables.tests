@@ -1,4 +1,5 @@
 import ./examples { small_grades, small_mill, small_streams, white }
+import ./workbook { Layout, Workbook }
 
 test "the files describe the mill" {
   expect read_mill(small_grades, small_streams, 10) == small_mill()
@@ -9,6 +10,19 @@ test "it takes what a spreadsheet saves, in any order of columns, with feed anyw
     + ",Feed,200,,,,,\r\n10, White ,500.00,10,12,,0.5,\"Smith, J\"\r\n,,,,,,,\r\n5,Brown,400,12,,,1,\r\n"
   streams = small_streams.replace("White|Brown,White", "brown | WHITE|Brown, white")
   expect read_mill(grades, streams, 10) == small_mill()
+}
+
+test "any figure in its range is read exactly, from its own column" (
+  grade: Product,
+  feed_price: Price,
+  spout: Stream,
+  hours: Hours,
+  layout: Layout,
+) {
+  var described = Mill.new([Product { ..grade, name: "White" }], "Feed", feed_price, hours)
+  described.add_stream(Stream { ..spout, name: "C1", reach: [white], lane: white })
+  book = Workbook.of(described)
+  expect read_mill(book.grades_text(layout), book.streams_text(layout), hours) == described
 }
 
 test "saving changes the lanes, and no other byte" {
