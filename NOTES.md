@@ -7,6 +7,9 @@
   toward the order. So a suggestion may take flour from a grade that's already outside its limits.
 - **What does flour beyond the order earn?** The grade's full price. An order is a floor, not a cap.
 - **Can every spout reach feed?** Only if its reach says so, as for any other lane.
+- **Does another program write streams.csv while the miller works?** Rule 7 then has one gap. What
+  it writes between a save's last look at the file and the rename, about a millisecond, is lost.
+  Closing that needs a lock that both take. Copies of this program already take turns.
 
 ## Rules that must always hold
 1. Every kilogram goes to exactly one product or to animal feed.

@@ -29,8 +29,9 @@ pub fn save(folder: Path, saved: Mill, arranged: Mill) {
   claim never uses files except [files.read, io.update]
 
   explained(() => {
-    grades = io.read_text("{folder}/{grades_file}")
     io.update("{folder}/{streams_file}", wait: 5s, contents => {
+      // The grades are read only now, since they may change while this waits for its turn.
+      grades = io.read_text("{folder}/{grades_file}")
       streams = (contents else fail changed()).utf8() else fail changed()
       if tables.read_mill(grades, streams, saved.hours) != saved { fail changed() }
       tables.with_lanes(streams, saved, arranged).into_bytes()

@@ -1,4 +1,5 @@
 // These tests run the real main on a simulated machine.
+import sim
 import extra/tui
 import server/scenarios {
   CommandResult, HostProcess, becomes_true, power_loss, read_file, run_command, set_disk_fault,
@@ -143,6 +144,61 @@ test "of two millers who save at once, one is saved and the other is told" with 
     other = small_streams.replace("0.9,White|Brown|Feed,Brown", "0.9,White|Brown|Feed,Feed")
     is_first = screen(millers[0]).contains("Saved the lanes")
     expect read_file("mill/streams.csv") == if is_first { improved(small_streams) } else { other }
+  })
+}
+
+// Saves a move, and has someone else write a file just before the save's nth file operation.
+// Returns the screen after that, or none if the save has fewer operations.
+fn save_while_writing(operation: Int, file: Str, text: Str) -> Text? {
+  running = open_screen()
+  press(running, "s\r", "unsaved")
+  (_, written) = sim.pause_at_file_operation(
+    operation,
+    1m,
+    () => {
+      running.type_text("w")
+      scenarios.wait(10s)
+    },
+    _ => write_file(file, text),
+  )
+
+  shown = screen(running)
+  running.type_text("\x03")
+  expect running.wait_for_exit(1s) == 130
+  if written is none { none } else { shown }
+}
+
+test "grades that change while a save is getting its turn stop it" with scenarios {
+  at_the_mill(() => {
+    shown = save_while_writing(each(1..=4), "mill/grades.csv", small_grades.replace("0.5", "0.4"))
+    expect shown is some(text) and text.contains("Not saved: the tables have changed")
+    expect read_file("mill/streams.csv") == small_streams
+  })
+}
+
+// What becomes of figures that are written during a save.
+type Fate = stop_the_save | lost | follow_the_save
+
+test "newer figures are kept, unless they come between a save's last look and its rename"
+    with scenarios {
+  at_the_mill(() => {
+    newer = small_streams.replace("1000", "1001")
+    var fates = List<Fate>()
+    while save_while_writing(fates.size + 1, "mill/streams.csv", newer) is some(shown) {
+      if read_file("mill/streams.csv") == newer {
+        fates.push(if shown.contains("Not saved") { :stop_the_save } else { :follow_the_save })
+      } else {
+        expect read_file("mill/streams.csv") == improved(small_streams)
+        fates.push(:lost)
+      }
+
+      write_file("mill/streams.csv", small_streams)
+    }
+
+    // A spreadsheet takes no lock, so `io.update` can't close this gap of five quick operations.
+    expect fates.count(fate => fate is :lost) == 5
+    fates.dedup()
+    expect fates == [:stop_the_save, :lost, :follow_the_save]
   })
 }
 
