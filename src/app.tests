@@ -1,0 +1,99 @@
+import ./examples { Sketch, Step }
+import ./product { Product }
+import ./tables
+import ./workbook { StreamRow, Workbook }
+
+// Carries a stream to a lane that it reaches, as the keys do.
+fn App.carry(edit self, stream: Size, to: Lane) {
+  @point_at(stream)
+  @pick_up()
+  while @lane != to { @step_across((to - @lane).sign()) }
+  @accept()
+}
+
+fn mill_of(book: Workbook) -> Mill {
+  tables.read_mill(book.grades_text(), book.streams_text(), 10)
+}
+
+// What someone else does to the tables. The numbers choose a stream's row and a grade's.
+type Revision =
+  | raise_stream
+  | add_stream
+  | remove_stream
+  | weigh_stream
+  | turn_spout
+  | shorten_reach
+  | raise_grade
+  | add_grade
+  | remove_grade
+
+data Edit { revision: Revision, stream: Step, grade: Step }
+
+fn revise(edit book: Workbook, how: Edit, new_name: Str) {
+  if book.streams.is_empty() { return }
+  (at, grade_at) = (how.stream % book.streams.size, how.grade % book.grades.size)
+  (row, grade) = (book.streams[at], book.grades[grade_at])
+  match how.revision {
+    :raise_stream => book.streams.swap(0, at)
+    :add_stream => book.streams.insert(at, StreamRow { ..row, name: new_name })
+    :remove_stream => _ = book.streams.remove(at)
+    :weigh_stream => book.streams[at].flow = 123
+    :turn_spout => book.streams[at].lane = row.reach[how.grade % row.reach.size]
+    :shorten_reach => book.streams[at].reach.retain(name => name == row.lane or name != grade.name)
+    :raise_grade => book.grades.swap(0, grade_at)
+    :add_grade => book.grades.insert(grade_at, Product { ..grade, name: new_name })
+    :remove_grade => if grade.name != "Feed" {
+      _ = book.grades.remove(grade_at)
+      for edit other in book.streams {
+        other.reach = other.reach.map(name => if name == grade.name { "Feed" } else { name })
+        if other.lane == grade.name { other.lane = "Feed" }
+      }
+    }
+  }
+}
+
+// The miller moves streams, and may save them part of the way. Then the tables change.
+data Spell { moves: [(Step, Step); 4], saves_after: Step, edits: [Edit; 4] }
+
+test "reloading keeps or reports each unsaved move, and takes all else from the tables" (
+  sketch: Sketch,
+  spells: [Spell; 3],
+) {
+  var state = App.new(sketch.mill()), book = Workbook.of(sketch.mill())
+  for round, spell in spells {
+    if book.streams.is_empty() { return }
+    for done, (pick, turn) in spell.moves {
+      stream = pick % state.mill.streams.size
+      reach = state.mill.streams[stream].reach
+      state.carry(stream, reach[turn % reach.size])
+      if done == spell.saves_after {
+        book = Workbook.of(state.mill)
+        state.mark_saved()
+      }
+    }
+
+    unsaved = Workbook.of(state.mill).streams
+      .filter(mine => book.streams.any(row => row.name == mine.name and row.lane != mine.lane))
+    for at, how in spell.edits { revise(edit book, how, "New {round}.{at}") }
+
+    var expected = copy book, lost = List<Text>()
+    for mine in unsaved {
+      if expected.streams.find_where(row => row.name == mine.name and row.reach.has(mine.lane))
+          is some(at) {
+        expected.streams[at].lane = mine.lane
+      } else {
+        lost.push(mine.name)
+      }
+    }
+
+    state.reload(mill_of(book))
+    expect state.mill == mill_of(expected) and state.is_saved() == (expected == book)
+    report = if lost.is_empty() {
+      ""
+    } else {
+      " These can't go where you had put them: {lost.join(", ")}."
+    }
+
+    expect state.notice == "Reloaded the tables.{report}"
+  }
+}
