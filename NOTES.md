@@ -32,7 +32,8 @@
   percentages up to 4 decimals, and prices up to 2 and go to a billion. None is negative.
 - Names must differ by more than case. A grade's can't have a `|`. Feed is always the last lane.
 - Saving is refused if either table's figures have changed since they were read. Reloading makes
-  the unsaved moves again by name, lists any that it can't, and forgets the rest of the undo history.
+  the unsaved moves again by name, in any case, lists any that it can't, and forgets the rest of the
+  undo history. An unsaved move wins over a newer lane in the table.
 - The sheet marks the spouts to turn against the settings when the program started, so `--print`
   marks none. It has the local time.
 - `q` asks first if changes aren't saved or printed. Ctrl-C or a signal leaves without saving.

@@ -223,9 +223,9 @@ pub fn App.reload(edit self, take fresh: Mill) {
     invariant moves.ends_at(mill) and (moves.earlier.first() else mill) == fresh
 
     if stream.lane == @saved.streams[at].lane { continue }
-    if mill.move_named(stream.name, @mill.products[stream.lane].name) is some(change) {
-      moves.make(edit mill, change)
-    } else if mill.settings().get(stream.name) != @mill.products[stream.lane].name {
+    if mill.route_named(stream.name, @mill.products[stream.lane].name) is some((spout, to)) {
+      if mill.streams[spout].lane != to { moves.make(edit mill, :move(spout, to)) }
+    } else {
       lost.push(stream.name)
     }
   }

@@ -1,5 +1,6 @@
-import ./examples { Sketch, Step }
+import ./examples { Sketch, Step, small_grades, small_mill, small_streams, white }
 import ./product { Product }
+import ./sheet
 import ./tables
 import ./workbook { StreamRow, Workbook }
 
@@ -96,4 +97,21 @@ test "reloading keeps or reports each unsaved move, and takes all else from the 
 
     expect state.notice == "Reloaded the tables.{report}"
   }
+}
+
+fn turns_on_the_sheet(state: App) -> List<Text> {
+  lines =
+    sheet.settings(state.mill, state.opening, "").lines().map(line => line.words().list().join(" "))
+  lines.filter(line => line.contains("TURN"))
+}
+
+test "a name whose case has changed keeps its move, and its mark on the sheet" {
+  var state = App.new(small_mill())
+  state.carry(1, white)
+  (spout, grade) = (each("B1", "b1"), each("White", "WHITE"))
+  state.reload(
+    tables.read_mill(small_grades.replace("White", grade), small_streams.replace("B1", spout), 10)
+  )
+  expect state.notice == "Reloaded the tables."
+  expect turns_on_the_sheet(state) == ["{spout} 300 {grade} <- TURN from Brown"]
 }

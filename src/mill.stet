@@ -1,4 +1,5 @@
 // A mill's streams and products, and which lane each spout is set to.
+import unicode { name_key }
 import ./product { Blend, Product, Status }
 import ./units { Flow, Hours, Percent, Price }
 
@@ -94,10 +95,10 @@ pub fn Mill.feed(self) -> Lane { @products.size - 1 }
 // Each stream's lane.
 pub fn Mill.lanes(self) -> List<Lane> { @streams.map(stream => stream.lane) }
 
-// The name of each stream's product, by the stream's name. Unlike positions, these still mean the
-// same after the tables are edited.
+// The name of each stream's product, by the key of the stream's name. Unlike positions, these still
+// mean the same after the tables are edited.
 pub fn Mill.settings(self) -> Map<Text, Text> {
-  Map.of(@streams, stream => (stream.name, @products[stream.lane].name))
+  Map.of(@streams, stream => (name_key(stream.name), @products[stream.lane].name))
 }
 
 pub fn Mill.streams_in(self, lane: Lane) -> List<Size> {
@@ -185,11 +186,13 @@ pub fn Mill.allows(self, change: Change) -> Bool {
   }
 }
 
-// Returns none unless this mill has both names, and allows the move.
-pub fn Mill.move_named(self, stream_name: Str, product_name: Str) -> Change? {
-  stream = try @streams.find_where(stream => stream.name == stream_name)
-  to = try @products.find_where(product => product.name == product_name)
-  if @can_send(stream, to) { :move(stream, to) } else { none }
+// Finds a stream and a lane by their names, in any case. Returns none unless this mill has both,
+// and the spout reaches the lane.
+pub fn Mill.route_named(self, stream_name: Str, product_name: Str) -> (Size, Lane)? {
+  (stream_key, product_key) = (name_key(stream_name), name_key(product_name))
+  stream = try @streams.find_where(stream => name_key(stream.name) == stream_key)
+  lane = try @products.find_where(product => name_key(product.name) == product_key)
+  if @streams[stream].reach.has(lane) { (stream, lane) } else { none }
 }
 
 // A change touches two lanes. `net` is the flour that one loses and the other gains, which for a

@@ -1,5 +1,5 @@
 // The sheet of spout settings that's handed to the next shift.
-import unicode
+import unicode { name_key }
 import ./figures
 import ./mill { Mill }
 
@@ -30,7 +30,7 @@ fn spouts(mill: Mill, was: Map<Text, Text>) -> Text {
   for stream in mill.streams {
     product = mill.products[stream.lane].name
     var row: List<Text> = [stream.name, figures.flow(stream.flow), product]
-    if was.get(stream.name) is some(before) and before != product {
+    if was.get(name_key(stream.name)) is some(before) and name_key(before) != name_key(product) {
       row.push("<- TURN from {before}")
     }
 
