@@ -35,5 +35,6 @@
   the unsaved moves again by name, in any case, lists any that it can't, and forgets the rest of the
   undo history. An unsaved move wins over a newer lane in the table.
 - The sheet marks the spouts to turn against the settings when the program started, so `--print`
-  marks none. It has the local time.
+  marks none. A spout that a reload adds is marked against the lane it came in. The sheet has
+  the local time.
 - `q` asks first if changes aren't saved or printed. Ctrl-C or a signal leaves without saving.

@@ -23,7 +23,7 @@ pub type App {
   pub readonly mill: Mill,
   // The mill as its files have it.
   pub readonly saved: Mill,
-  // The settings when the program started, and when it last printed them.
+  // Each spout's setting when the program first read it, and when it last printed it.
   pub readonly opening: Map<Text, Text>,
   printed: Map<Text, Text>,
   // It's frozen because the state is copied at every key, and a large mill has many.
@@ -230,10 +230,16 @@ pub fn App.reload(edit self, take fresh: Mill) {
     }
   }
 
+  // A spout that's new starts where the tables have it.
+  var opening = copy @opening
+  for key, product in fresh.settings() {
+    if not opening.has(key) { opening[key] = product }
+  }
+
   self = App {
     ..App.new(mill),
     saved: fresh,
-    opening: @opening,
+    opening,
     printed: @printed,
     history: moves,
     notice: "Reloaded the tables.",

@@ -115,3 +115,14 @@ test "a name whose case has changed keeps its move, and its mark on the sheet" {
   expect state.notice == "Reloaded the tables."
   expect turns_on_the_sheet(state) == ["{spout} 300 {grade} <- TURN from Brown"]
 }
+
+test "a spout that a reload added is marked on the sheet once it's moved" {
+  var state = App.new(small_mill())
+  state.reload(tables.read_mill(small_grades, "{small_streams}B3,10,12,0.5,White|Brown,Brown", 10))
+  expect turns_on_the_sheet(state).is_empty()
+
+  state.carry(4, white)
+  state.mark_saved()
+  state.reload(state.saved)
+  expect turns_on_the_sheet(state) == ["B3 10 White <- TURN from Brown"]
+}
