@@ -1,5 +1,5 @@
 import ./examples { worth }
-import ./units { TenThousandths }
+import ./units { TenThousandths, Thousandths, Tonnes }
 
 fn grade() -> Product {
   Product {
@@ -58,4 +58,19 @@ test "the figure that's shown gets the same verdict as the exact one" (
   shown =
     TenThousandths.read(ash(blend, Product { ..grade(), ash: range })) else panic("it's a number")
   expect range.judge(shown.units, 1) == range.judge(blend.ash, blend.flow)
+}
+
+test "a protein beside its limit is shown on the right side of it" (limit: Percent) {
+  range = each(Limits { low: limit }, Limits { high: limit })
+  blend = Blend { flow: 1000, protein: max(1000 * limit.units + each(-1, 0, 1), 0) }
+  shown = TenThousandths.read(protein(blend, Product { ..grade(), protein: range }))
+    else panic("it's a number")
+  expect range.judge(shown.units, 1) == range.judge(blend.protein, blend.flow)
+}
+
+test "tonnes beside their order look short just when they are" (ordered: Tonnes, day: Hours) {
+  bread = Product { ..grade(), order: ordered }
+  blend = Blend { flow: max(bread.ordered_weight() / day.units + each(-1, 0, 1), 0) }
+  shown = Thousandths.read(tonnes(blend, bread, day).replace(",", "")) else panic("it's a number")
+  expect (shown < ordered) == (blend.day_weight(day) < bread.ordered_weight())
 }

@@ -267,6 +267,19 @@ test "q asks about what isn't saved or printed, and ends once it is" with scenar
   })
 }
 
+test "an undo makes the saved lanes and the sheet out of date, and Esc stays to mend that"
+    with scenarios {
+  at_the_mill(() => {
+    running = open_screen()
+    press(running, "s\rwp", "Written to spouts.txt")
+    press(running, "\ruq", "These spout settings haven't been printed.")
+    expect screen(running).contains("The lanes haven't been saved.")
+    press(running, "\x1b", "pick up")
+    press(running, "p", "Written to spouts.txt")
+    expect read_file("mill/spouts.txt") is some(page) and page.contains("B1       300  Brown\n")
+  })
+}
+
 test "leaving without saving changes no file" with scenarios {
   at_the_mill(() => {
     for (keys, code) in [("qy", 0), ("\x03", 130)] {

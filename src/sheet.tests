@@ -1,4 +1,4 @@
-import ./examples { Sketch, feed, small_mill, white }
+import ./examples { Sketch, feed, rearranged, small_mill, white }
 
 test "the sheet has every spout, marks those to turn, and says what to expect" {
   expect settings(small_mill().after(:move(1, white)), small_mill().settings(), "2027-01-07 06:00")
@@ -36,5 +36,25 @@ test "each spout is listed once, with its lane" (sketch: Sketch) {
   for stream in mill.streams {
     own = lines.filter(words => words.first() == stream.name)
     expect own.map(words => words.last() else "") == [mill.products[stream.lane].name]
+  }
+}
+
+test "just the spouts that were turned are marked, and just the grades that fail are warned of" (
+  sketch: Sketch,
+  picks: [u8; 4],
+) {
+  opening = sketch.mill()
+  mill = rearranged(opening, picks)
+  lines = settings(mill, opening.settings(), "").lines().map(line => line.words().list().join(" "))
+  for at, stream in mill.streams {
+    (was, now) = (mill.products[opening.streams[at].lane].name, mill.products[stream.lane].name)
+    mark = if was == now { "" } else { " <- TURN from {was}" }
+    expect lines.filter(line => line.starts_with("{stream.name} "))
+      == ["{stream.name} {stream.flow.units / 1000} {now}{mark}"]
+  }
+
+  for lane, product in mill.products {
+    is_warned_of = lines.any(line => line.starts_with("WARNING: {product.name} "))
+    expect is_warned_of == (mill.status(lane) is :outside_limits | :short)
   }
 }
