@@ -104,7 +104,12 @@ pub fn App.pending(self) -> Change? {
 // The mill as Enter would leave it.
 pub fn App.preview(self) -> Mill {
   claim if @pending() is some(change) { turns_into(@mill, change, result) } else { result == @mill }
+
+  // A held stream is in the cursor's lane, and its partner is where it came from.
   claim if @mode is :holding(hold) { result.streams[hold.stream].lane == @lane }
+  claim if @mode is :holding(hold) and hold.partner is some(partner) {
+    result.streams[partner].lane == @mill.streams[hold.stream].lane
+  }
 
   if @pending() is some(change) { @mill.after(change) } else { @mill }
 }
@@ -202,7 +207,11 @@ pub fn App.is_saved(self) -> Bool {
   @mill.lanes() == @saved.lanes()
 }
 
-pub fn App.mark_saved(edit self) { @saved = @mill }
+pub fn App.mark_saved(edit self) {
+  claim @is_saved()
+
+  @saved = @mill
+}
 
 // Settings that haven't changed don't need a new sheet.
 pub fn App.is_printed(self) -> Bool { @mill.settings() == @printed }
