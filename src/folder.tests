@@ -86,3 +86,12 @@ test "notes that were added meanwhile don't stop a save, and are kept" {
   expect io.read_text("mill/streams.csv")
     == Workbook.of(small_mill().after(:move(1, white))).streams_text(noted)
 }
+
+test "a row isn't lost if the program that adds it opened the table before a save" {
+  put_tables(small_grades, small_streams)
+  logger = io.open_to_write("mill/streams.csv")
+  answer = refusal()
+  logger.add("Germ,40,25,4,Feed,Feed\n")
+  expect io.read_text("mill/streams.csv") == "{small_streams}Germ,40,25,4,Feed,Feed\n"
+  expect answer == "another program has streams.csv open. Close it there, and save again."
+}
