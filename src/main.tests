@@ -2,8 +2,8 @@
 import sim
 import extra/tui
 import server/scenarios {
-  CommandResult, HostProcess, becomes_true, power_loss, read_file, run_command, set_disk_fault,
-  start_command, write_file,
+  CommandResult, HostProcess, becomes_true, main_host, power_loss, read_file, run_command,
+  set_disk_fault, start_command, write_file,
 }
 import ./examples { small_grades, small_streams }
 
@@ -147,25 +147,30 @@ test "of two millers who save at once, one is saved and the other is told" with 
   })
 }
 
-// Saves a move, and has someone else write a file just before the save's nth file operation.
-// Returns the screen after that, or none if the save has fewer operations.
-fn save_while_writing(operation: Int, file: Str, text: Str) -> Text? {
+// Saves a move, and has someone else act just before the save's nth file operation. Returns the
+// screen after that and what `act` returned, or none if the save has fewer operations.
+fn save_while<T>(operation: Int, act: concurrent fn() -> T) -> (Text, T)? {
   running = open_screen()
   press(running, "s\r", "unsaved")
-  (_, written) = sim.pause_at_file_operation(
+  (_, outcome) = sim.pause_at_file_operation(
     operation,
     1m,
     () => {
       running.type_text("w")
       scenarios.wait(10s)
     },
-    _ => write_file(file, text),
+    _ => act(),
   )
 
   shown = screen(running)
   running.type_text("\x03")
   expect running.wait_for_exit(1s) == 130
-  if written is none { none } else { shown }
+  (shown, try outcome)
+}
+
+fn save_while_writing(operation: Int, file: Str, text: Str) -> Text? {
+  (shown, _) = try save_while(operation, () => write_file(file, text))
+  shown
 }
 
 test "grades that change while a save is getting its turn stop it" with scenarios {
@@ -197,6 +202,37 @@ test "newer figures are kept, unless they come between a save's last look and it
 
     // A spreadsheet takes no lock, so `io.update` can't close this gap of five quick operations.
     expect fates.count(fate => fate is :lost) == 5
+    fates.dedup()
+    expect fates == [:stop_the_save, :lost, :follow_the_save]
+  })
+}
+
+fn open_the_streams() -> io.File {
+  main_host().run_function(() => {
+    io.open_to_write("mill/streams.csv") catch _ { panic("the table is there") }
+  })
+}
+
+test "a row that's added after a save is kept, unless the table was opened during the save"
+    with scenarios {
+  at_the_mill(() => {
+    row = "Germ,40,25,4,Feed,Feed\n"
+    var fates = List<Fate>()
+    while save_while(fates.size + 1, open_the_streams) is some((shown, logger)) {
+      main_host().run_function(() => logger.add(row) catch _ { panic("the disk has room") })
+      is_refused = shown.contains("Not saved")
+      lanes = if is_refused { Text(small_streams) } else { improved(small_streams) }
+      if read_file("mill/streams.csv") == lanes + row {
+        fates.push(if is_refused { :stop_the_save } else { :follow_the_save })
+      } else {
+        expect read_file("mill/streams.csv") == improved(small_streams)
+        fates.push(:lost)
+      }
+
+      write_file("mill/streams.csv", small_streams)
+    }
+
+    // The save looks for other writers as it begins, since `io.update` doesn't let it look later.
     fates.dedup()
     expect fates == [:stop_the_save, :lost, :follow_the_save]
   })
