@@ -7,9 +7,12 @@
   toward the order. So a suggestion may take flour from a grade that's already outside its limits.
 - **What does flour beyond the order earn?** The grade's full price. An order is a floor, not a cap.
 - **Can every spout reach feed?** Only if its reach says so, as for any other lane.
-- **Does another program write streams.csv while the miller works?** Rule 7 then has one gap. What
-  it writes between a save's last look at the file and the rename, about a millisecond, is lost.
-  Closing that needs a lock that both take. Copies of this program already take turns.
+- **Does another program write streams.csv while the miller works?** Rule 7 then has two gaps.
+  Its write can be lost if it opens the file while a save is under way, which is usually a few
+  milliseconds. And a save only knows that the file was open beforehand on Linux, for the miller's
+  own file on a local disk. Swapping the two files (`io.swap`) and checking the old one would close
+  the first gap there, but would replace the library's save with our own. On a shared drive, both
+  programs need to take a lock. Copies of this program on one machine already take turns.
 
 ## Rules that must always hold
 1. Every kilogram goes to exactly one product or to animal feed.
@@ -31,9 +34,10 @@
 - Figures are read exactly or refused: flows and orders have up to 3 decimals and go to a million,
   percentages up to 4 decimals, and prices up to 2 and go to a billion. None is negative.
 - Names must differ by more than case. A grade's can't have a `|`. Feed is always the last lane.
-- Saving is refused if either table's figures have changed since they were read. Reloading makes
-  the unsaved moves again by name, in any case, lists any that it can't, and forgets the rest of the
-  undo history. An unsaved move wins over a newer lane in the table.
+- Saving is refused if either table's figures have changed since they were read, or if another
+  program is known to have streams.csv open for writing.
+- Reloading makes the unsaved moves again by name, in any case, lists any that it can't, and forgets
+  the rest of the undo history. An unsaved move wins over a newer lane in the table.
 - The sheet marks the spouts to turn against the settings when the program started, so `--print`
   marks none. A spout that a reload adds is marked against the lane it came in. The sheet has
   the local time.

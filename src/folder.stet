@@ -29,7 +29,11 @@ pub fn save(folder: Path, saved: Mill, arranged: Mill) {
   claim never uses files except [files.read, io.update]
 
   explained(() => {
-    io.update("{folder}/{streams_file}", wait: 5s, contents => {
+    // Whoever has the table open would go on writing to the file that the new one replaces.
+    path: Path = "{folder}/{streams_file}"
+    if io.is_open_for_writing(path) == true { fail in_use() }
+
+    io.update(path, wait: 5s, contents => {
       // The grades are read only now, since they may change while this waits for its turn.
       grades = io.read_text("{folder}/{grades_file}")
       streams = (contents else fail changed()).utf8() else fail changed()
@@ -47,6 +51,10 @@ pub fn write_sheet(folder: Path, sheet: Str) {
 
 fn changed() -> BadTable {
   BadTable { message: "the tables have changed since they were read. Press r to reload them." }
+}
+
+fn in_use() -> BadTable {
+  BadTable { message: "another program has {streams_file} open. Close it there, and save again." }
 }
 
 fn explained<T>(work: fn() -> T fails BadTable | io.Error) -> T {
