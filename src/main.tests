@@ -303,6 +303,21 @@ test "q asks about what isn't saved or printed, and ends once it is" with scenar
   })
 }
 
+test "a save that's refused on the way out can be reloaded, as its notice says" with scenarios {
+  at_the_mill(() => {
+    running = open_screen()
+    write_file("mill/grades.csv", small_grades.replace("White,500", "White,600"))
+    press(running, "s\rqw", "Press r to reload")
+    press(running, "r", "Day's value 10,800.00")
+
+    // The miller sees the new figures before being asked again.
+    expect not screen(running).contains("Before you go")
+    running.type_text("qwp")
+    expect running.wait_for_exit(1s) == 0
+    expect read_file("mill/streams.csv") == improved(small_streams)
+  })
+}
+
 test "an undo makes the saved lanes and the sheet out of date, and Esc stays to mend that"
     with scenarios {
   at_the_mill(() => {
