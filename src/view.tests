@@ -162,6 +162,23 @@ test "any keys on any screen can all be undone" (
   expect state.mill == sketch.mill()
 }
 
+fn requests_after(keys: Str) -> List<Request> {
+  var state = App.new(small_mill()), session = ui.Session.new((80, 24)), made = List<Request>()
+  session.send_keys(keys, uses_alt: false)
+  _ = session.render((edit provider) => with ui.View = edit provider {
+    show(edit state, (edit _state, request) => made.push(request))
+  })
+
+  made
+}
+
+// A save that's refused tells the miller to reload.
+test "wherever w saves, r reloads" {
+  keys: List<Text> = ["h", " ", "\r", "s", "u", "?", "q", escape]
+  route = "s\r{each(keys)}{each(keys)}"
+  if requests_after("{route}w") == [:save] { expect requests_after("{route}r") == [:reload] }
+}
+
 table Arrow | key: Str {
   left      | "h"
   down      | "\x1b[B"
