@@ -126,10 +126,15 @@ fn browsing_keys(edit state: App, perform: fn(edit App, Request)) {
   if ui.is_pressed(:char('s'), help: "suggest") { state.consider(0) }
   if ui.is_pressed(:char('u'), help: "undo") { state.undo() }
   if ui.is_pressed(:char('p'), help: "print") { perform(edit state, :print) }
-  if ui.is_pressed(:char('w'), help: "save") { perform(edit state, :save) }
-  if ui.is_pressed(:char('r'), help: "reload") { perform(edit state, :reload) }
+  saving_keys(edit state, perform)
   if ui.is_pressed(:char('?'), help: "help") { state.read("Help", help) }
   if ui.is_pressed(:char('q'), help: "quit") { state.ask_to_leave() }
+}
+
+// These go together, since a save that's refused asks for a reload.
+fn saving_keys(edit state: App, perform: fn(edit App, Request)) {
+  if ui.is_pressed(:char('w'), help: "save") { perform(edit state, :save) }
+  if ui.is_pressed(:char('r'), help: "reload") { perform(edit state, :reload) }
 }
 
 fn page_dialog(edit state: App, heading: Str, page: Str) {
@@ -146,10 +151,10 @@ fn page_dialog(edit state: App, heading: Str, page: Str) {
 // The program ends as soon as nothing is left to save or print.
 fn leaving_dialog(edit state: App, perform: fn(edit App, Request)) {
   if state.is_saved() and state.is_printed() { return ui.quit() }
-  ui.dialog("leave", "Before you go", width: :fixed(56), () => {
+  ui.dialog("leave", "Before you go", width: :fixed(58), () => {
     if not state.is_saved() {
       ui.text("The lanes haven't been saved.")
-      if ui.is_pressed(:char('w'), help: "save") { perform(edit state, :save) }
+      saving_keys(edit state, perform)
     }
 
     if not state.is_printed() {
