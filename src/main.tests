@@ -331,6 +331,26 @@ test "an undo makes the saved lanes and the sheet out of date, and Esc stays to 
   })
 }
 
+test "q asks about a move that was undone after a failed save had written it" with scenarios {
+  at_the_mill(() => {
+    running = open_screen()
+    set_disk_fault(:error_after(1))
+    press(running, "s\rw", "Not saved")
+    expect read_file("mill/streams.csv") == improved(small_streams)
+    press(running, "uq", "The lanes haven't been saved.")
+  })
+}
+
+test "q asks about a move that was undone after a failed print had written it" with scenarios {
+  at_the_mill(() => {
+    running = open_screen()
+    set_disk_fault(:error_after(1))
+    press(running, "s\rp", "Not printed")
+    expect read_file("mill/spouts.txt") is some(page) and page.contains("TURN")
+    press(running, "uq", "These spout settings haven't been printed.")
+  })
+}
+
 test "leaving without saving changes no file" with scenarios {
   at_the_mill(() => {
     for (keys, code) in [("qy", 0), ("\x03", 130)] {
