@@ -351,6 +351,41 @@ test "q asks about a move that was undone after a failed print had written it" w
   })
 }
 
+fn type_and_wait(running: HostProcess, keys: Str) {
+  running.type_text(keys)
+  scenarios.wait(10s)
+}
+
+test "whichever write fails, the miller's lanes are kept, and q asks about each file that differs"
+    with scenarios {
+  at_the_mill(() => {
+    running = open_screen()
+    set_disk_fault(each(:full, :error_after(0), :error_after(1), :error_after(2)), optional: true)
+    type_and_wait(running, "s\r{each("w", "p")}\x1b")
+    set_disk_fault(:ok)
+
+    is_undone = each(false, true)
+    if is_undone { type_and_wait(running, "u") }
+    type_and_wait(running, "{each("", "r", "w", "p")}\x1b")
+    expect screen(running).contains(if is_undone { "9,200.00" } else { "9,500.00" })
+
+    type_and_wait(running, "q")
+    if not screen(running).contains("haven't been saved") {
+      lanes = if is_undone { Text(small_streams) } else { improved(small_streams) }
+      expect read_file("mill/streams.csv") == lanes
+    }
+
+    if not screen(running).contains("haven't been printed") {
+      has_move = read_file("mill/spouts.txt") is some(page) and page.contains("300  White")
+      expect has_move != is_undone
+    }
+
+    // Now that the disk works, both can be done.
+    if running.exit_code() is none { running.type_text("wp") }
+    expect running.wait_for_exit(1s) == 0
+  })
+}
+
 test "leaving without saving changes no file" with scenarios {
   at_the_mill(() => {
     for (keys, code) in [("qy", 0), ("\x03", 130)] {
