@@ -41,4 +41,5 @@
 - The sheet marks the spouts to turn against the settings when the program started, so `--print`
   marks none. A spout that a reload adds is marked against the lane it came in. The sheet has
   the local time.
-- `q` asks first if changes aren't saved or printed. Ctrl-C or a signal leaves without saving.
+- `q` asks first if changes aren't saved or printed, or if the last try at either failed, since it
+  may have changed its file anyway. Ctrl-C or a signal leaves without saving.

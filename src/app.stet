@@ -23,9 +23,11 @@ pub type App {
   pub readonly mill: Mill,
   // The mill as its files have it.
   pub readonly saved: Mill,
-  // Each spout's setting when the program first read it, and when it last printed it.
+  has_save_failed: Bool = false,
+  // Each spout's setting when the program first read it.
   pub readonly opening: Map<Text, Text>,
-  printed: Map<Text, Text>,
+  // The settings that need no new sheet, or none after a print that failed.
+  printed: Map<Text, Text>?,
   // It's frozen because the state is copied at every key, and a large mill has many.
   pub readonly suggestions: Frozen<List<Suggestion>>,
   pub readonly mode: Mode = :browsing,
@@ -58,7 +60,7 @@ pub type App {
     @mill == old @mill and @history.earlier == old @history.earlier
   }
 
-  claim every method except [mark_saved, reload] { @saved == old @saved }
+  claim every method except [mark_saved, mark_save_failed, reload] { @saved == old @saved }
 
 spec fn can_hold(mill: Mill, hold: Hold, lane: Lane) -> Bool {
   hold.stream < mill.streams.size
@@ -202,21 +204,33 @@ pub fn App.undo(edit self) {
 }
 
 pub fn App.is_saved(self) -> Bool {
-  claim result == (@mill == @saved)
+  claim result == (@mill == @saved and not @has_save_failed)
 
-  @mill.lanes() == @saved.lanes()
+  @mill.lanes() == @saved.lanes() and not @has_save_failed
 }
 
 pub fn App.mark_saved(edit self) {
   claim @is_saved()
 
   @saved = @mill
+  @has_save_failed = false
+}
+
+// A save can fail after its lanes are in the table, where they may not last through a power cut.
+pub fn App.mark_save_failed(edit self, is_in_table: Bool) {
+  claim not @is_saved()
+
+  if is_in_table { @saved = @mill }
+  @has_save_failed = true
 }
 
 // Settings that haven't changed don't need a new sheet.
 pub fn App.is_printed(self) -> Bool { @mill.settings() == @printed }
 
 pub fn App.mark_printed(edit self) { @printed = @mill.settings() }
+
+// The file may have the old sheet or the new one.
+pub fn App.mark_print_failed(edit self) { @printed = none }
 
 pub fn App.read(edit self, title: Str, page: Str) { @mode = :reading(title, page) }
 

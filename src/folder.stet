@@ -15,6 +15,12 @@ pub fn load(folder: Path, hours: Hours) -> Mill {
   })
 }
 
+// Returns whether the tables can be read, and describe this mill.
+pub fn holds(folder: Path, mill: Mill) -> Bool {
+  found = load(folder, mill.hours) catch _ { return false }
+  found == mill
+}
+
 // `saved` is the mill that the folder is thought to hold. If it holds another, then `arranged` was
 // judged on figures that are out of date, and it isn't saved.
 pub fn save(folder: Path, saved: Mill, arranged: Mill) {

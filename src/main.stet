@@ -58,6 +58,7 @@ fn perform(edit state: App, request: view.Request, home: Path, local: zone.Zone)
   match request {
     :save => {
       folder.save(home, state.saved, state.mill) catch e {
+        state.mark_save_failed(is_in_table: folder.holds(home, state.mill))
         return state.notice.add("Not saved: {e.message}")
       }
 
@@ -66,7 +67,11 @@ fn perform(edit state: App, request: view.Request, home: Path, local: zone.Zone)
     }
     :print => {
       page = sheet.settings(state.mill, state.opening, time_stamp(local))
-      folder.write_sheet(home, page) catch e { return state.notice.add("Not printed: {e.message}") }
+      folder.write_sheet(home, page) catch e {
+        state.mark_print_failed()
+        return state.notice.add("Not printed: {e.message}")
+      }
+
       state.mark_printed()
       if state.mode is not :leaving { state.read("Written to {folder.sheet_file}", page) }
     }
