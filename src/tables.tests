@@ -12,6 +12,11 @@ test "it takes what a spreadsheet saves, in any order of columns, with feed anyw
   expect read_mill(grades, streams, 10) == small_mill()
 }
 
+test "other columns may share a heading" {
+  streams = "name,flow,protein,Unit,ash,unit,reach,lane\nC1,1000,11,%,0.4,%,White|Brown,White\n"
+  expect read_mill(small_grades, streams, 10).streams == small_mill().streams[..1]
+}
+
 test "any figure in its range is read exactly, from its own column" (
   grade: Product,
   feed_price: Price,
