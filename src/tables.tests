@@ -88,6 +88,12 @@ test "a mistake in the streams is refused, with its place" {
   expect bad_streams("0.9", "0,9").starts_with("streams.csv, line 4: ")
 }
 
+test "a heading that's read can't be there twice" {
+  column = each(stream_columns)
+  expect refusal(small_grades, "name,flow,protein,ash,reach,lane, {column.upper_ascii()}\n")
+    == "streams.csv: more than one column is named {column}"
+}
+
 test "a figure is never rounded or guessed as it's read" {
   expect bad_streams("1000", each("", "-1", "1000000.001", "0.0001", "lots"))
     .starts_with("streams.csv, row 2: flow must be")

@@ -28,6 +28,13 @@ pub fn Workbook.of(mill: Mill) -> Workbook {
   Workbook { grades: mill.products, streams }
 }
 
+pub table OtherColumn | heading: Str {
+  unnamed             | ""
+  unit                | "unit"
+  loud_unit           | " UNIT"
+  lane_before         | "lane before"
+}
+
 // Ways to write the same table.
 pub data Layout {
   first_column: u8 = 0,
@@ -35,6 +42,7 @@ pub data Layout {
   has_crlf: Bool = false,
   has_blank_rows: Bool = false,
   has_notes: Bool = false,
+  other_columns: List<OtherColumn> = [],
   has_last_newline: Bool = true,
 }
 
@@ -72,6 +80,10 @@ fn Layout.written(self, rows: [List<Text>]) -> Text {
   for at, row in rows {
     var cells = row.map(cell => quoted(cell))
     if @has_notes { cells.push(quoted("note {at},\non two lines")) }
+    for other in @other_columns {
+      cells.push(if at == 0 { other.heading } else { "%" })
+    }
+
     first = @first_column % cells.size
     lines.push((cells[first..] + cells[..first]).join(","))
     if @has_blank_rows {
