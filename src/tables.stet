@@ -69,25 +69,41 @@ fn read_grades(text: Str, hours: Hours) -> Mill {
   Mill.new(grades, last.name, last.price, hours)
 }
 
-// Every column has to be there, so that a misspelled heading can't switch off a limit.
 fn read_rows(file: Str, text: Str, columns: [Text]) -> List<Row> {
   var rows = List<Row>()
   {
-    var reader = csv.named_reader(text, ',')
-    reader.rename_columns(name => name.trim().lower_ascii())
-    if columns.first_where(column => not reader.names.has(column)) is some(missing) {
-      fail BadTable { message: "{file}: it needs a column named {missing}" }
-    }
+    // A named reader would refuse the miller's other columns if two had the same heading.
+    var reader = csv.reader(text, ',')
+    headings = if reader.next() { reader.row.map(name => name.trim().lower_ascii()) } else { [] }
+    check_headings(file, headings, columns)
 
     while reader.next() {
       if reader.row.all(cell => cell.is_blank()) { continue }
-      rows.push(Row { file, number: reader.row_number, headings: reader.names, cells: reader.row })
+      if reader.row.size != headings.size {
+        fail csv.ParseError { line: reader.line, kind: :wrong_cell_count }
+      }
+
+      rows.push(Row { file, number: reader.row_number, headings, cells: reader.row })
     }
   } catch csv.ParseError(e) {
     fail BadTable { message: "{file}, line {e.line}: {e.kind.message()}" }
   }
 
   rows
+}
+
+// Every column has to be there, so that a misspelled heading can't switch off a limit.
+fn check_headings(file: Str, headings: [Text], columns: [Text]) {
+  for column in columns {
+    count = headings.count(heading => heading == column)
+    if count == 0 {
+      fail BadTable { message: "{file}: it needs a column named {column}" }
+    }
+
+    if count > 1 {
+      fail BadTable { message: "{file}: more than one column is named {column}" }
+    }
+  }
 }
 
 fn Row.problem(self, what: Str) -> BadTable {

@@ -72,6 +72,7 @@ test "a mistake in the grades is refused, with its place" {
   expect bad_grades("Brown", "A|B").starts_with("grades.csv, row 3: a grade's name can't have a |")
   expect bad_grades("500", each("", "-1", "1.001")).starts_with("grades.csv, row 2: price must be")
   expect bad_grades(",1,5", ",1,-5").starts_with("grades.csv, row 3: order must be")
+  expect bad_grades(",1,5", ",1").starts_with("grades.csv, line 3: a row has a different number")
   expect refusal("", small_streams) == "grades.csv: it needs a column named name"
 }
 
