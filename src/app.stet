@@ -61,6 +61,7 @@ pub type App {
   }
 
   claim every method except [mark_saved, mark_save_failed, reload] { @saved == old @saved }
+  claim every method except [mark_printed, mark_print_failed] { @printed == old @printed }
 
 spec fn can_hold(mill: Mill, hold: Hold, lane: Lane) -> Bool {
   hold.stream < mill.streams.size
@@ -230,7 +231,11 @@ pub fn App.is_printed(self) -> Bool { @mill.settings() == @printed }
 pub fn App.mark_printed(edit self) { @printed = @mill.settings() }
 
 // The file may have the old sheet or the new one.
-pub fn App.mark_print_failed(edit self) { @printed = none }
+pub fn App.mark_print_failed(edit self) {
+  claim not @is_printed()
+
+  @printed = none
+}
 
 pub fn App.read(edit self, title: Str, page: Str) { @mode = :reading(title, page) }
 

@@ -50,7 +50,9 @@ pub fn save(folder: Path, saved: Mill, arranged: Mill) {
 }
 
 pub fn write_sheet(folder: Path, sheet: Str) {
+  claim before io.save(_, written, _) { written == sheet.bytes }
   claim if succeeds { io.save returned _ }
+  claim never uses files except [io.save]
 
   explained(() => io.save("{folder}/{sheet_file}", sheet))
 }

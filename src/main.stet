@@ -18,11 +18,13 @@ import ./view
 // Nothing writes to a file but saving the lanes and printing the sheet.
 claim never uses files except [files.read, folder.save, folder.write_sheet]
 
-// Both go through `perform`, so its claims cover the whole program.
+// Both go through `perform`, as reloading does, so its claims cover the whole program.
 claim never uses folder.save except [perform]
 claim never uses folder.write_sheet except [perform]
 claim never uses App.mark_saved except [perform]
+claim never uses App.mark_save_failed except [perform]
 claim never uses App.mark_printed except [perform]
+claim never uses App.reload except [perform]
 
 // Divides a mill's flour streams among its grades. FOLDER has grades.csv and streams.csv.
 data Options {
@@ -54,6 +56,14 @@ fn perform(edit state: App, request: view.Request, home: Path, local: zone.Zone)
   // Neither counts as done until the file has been written.
   claim before App.mark_saved(_) { folder.save returned _ }
   claim before App.mark_printed(_) { folder.write_sheet returned _ }
+  claim if folder.save failed _ { not state.is_saved() }
+  claim if folder.write_sheet failed _ { not state.is_printed() }
+
+  // Only a reload changes the arrangement, and it's given the mill that has just been loaded.
+  claim if request is not :reload { state.mill == old state.mill }
+  claim before App.reload(_, fresh) {
+    last folder.load(_, hours) returned found and found == fresh and hours == old state.mill.hours
+  }
 
   match request {
     :save => {
