@@ -59,6 +59,11 @@ fn perform(edit state: App, request: view.Request, home: Path, local: zone.Zone)
   claim if folder.save failed _ { not state.is_saved() }
   claim if folder.write_sheet failed _ { not state.is_printed() }
 
+  // A failed save's lanes are only taken to be in the table if they have been read back.
+  claim before App.mark_save_failed(_, is_in_table) {
+    if is_in_table { last folder.load returned found and found == old state.mill }
+  }
+
   // Only a reload changes the arrangement, and it's given the mill that has just been loaded.
   claim if request is not :reload { state.mill == old state.mill }
   claim before App.reload(_, fresh) {
