@@ -7,6 +7,18 @@
   toward the order. So a suggestion may take flour from a grade that's already outside its limits.
 - **What does flour beyond the order earn?** The grade's full price. An order is a floor, not a cap.
 - **Can every spout reach feed?** Only if its reach says so, as for any other lane.
+- **Does the program stay open across shifts?** TURN marks are against the settings when it started.
+  So if a move is printed and then undone, the second sheet doesn't mark that spout, and after a
+  restart no earlier move is marked. Marking against the last sheet would suit that, but a corrected
+  reprint would then lose the first one's marks. Either way, the sheet gives every spout's setting.
+- **Should printing be refused when the tables have changed, as saving is?** It prints the figures
+  on the screen, so it can miss a warning that newer ones would give. And if a reload changes only
+  figures, `q` doesn't ask for a new sheet.
+- **Should an old spouts.txt be checked at the start?** It isn't read. After a run that saved but
+  didn't print, or printed but didn't save, it disagrees with the tables and the next run won't say.
+- **Are streams or grades renamed while the miller works?** A new name counts as a new one, so a
+  reload reports its unsaved moves as lost. A renamed stream loses its TURN mark, and each spout of a
+  renamed grade gets one. Following a rename would need a column of ids.
 - **Does another program write streams.csv while the miller works?** Rule 7 then has two gaps.
   Its write can be lost if it opens the file while a save is under way, which is usually a few
   milliseconds. And a save only knows that the file was open beforehand on Linux, for the miller's
@@ -37,7 +49,10 @@
 - Saving is refused if either table's figures have changed since they were read, or if another
   program is known to have streams.csv open for writing.
 - Reloading makes the unsaved moves again by name, in any case, lists any that it can't, and forgets
-  the rest of the undo history. An unsaved move wins over a newer lane in the table.
+  the rest of the undo history. An unsaved move wins over a newer lane in the table. A swap counts as
+  two moves, so one half may be kept without the other.
+- A table may be a symbolic link only to a file in the mill's folder, and nothing is saved or printed
+  through a link.
 - The sheet marks the spouts to turn against the settings when the program started, so `--print`
   marks none. A spout that a reload adds is marked against the lane it came in. The sheet has
   the local time.
