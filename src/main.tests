@@ -24,8 +24,8 @@ fn press(running: HostProcess, keys: Str, expected: Str) {
   expect becomes_true(10s, () => screen(running).contains(expected))
 }
 
-fn open_screen() -> HostProcess {
-  running = start_command("mill --hours 10", has_terminal: true)
+fn open_screen(hours: Int = 10) -> HostProcess {
+  running = start_command("mill --hours {hours}", has_terminal: true)
   press(running, "", "quit")
   running
 }
@@ -396,5 +396,35 @@ test "leaving without saving changes no file" with scenarios {
       expect running.terminal_output().contains("the lanes weren't saved") == (code == 130)
       expect read_file("mill/streams.csv") == small_streams and read_file("mill/spouts.txt") is none
     }
+  })
+}
+
+const sample_grades: Str = embed "../sample/grades.csv"
+const sample_streams: Str = embed "../sample/streams.csv"
+
+fn at_the_sample_mill(story: fn()) {
+  files: [(Str, [u8])] = [("mill/grades.csv", sample_grades), ("mill/streams.csv", sample_streams)]
+  scenarios.run(main, autostart: false, files: files, story)
+}
+
+// This puts Patent outside its limits.
+fn raise_the_ash_of_mids() {
+  write_file("mill/streams.csv", sample_streams.replace("1350,10.8,0.36", "1350,10.8,0.56"))
+}
+
+fn sheet_text() -> Text { read_file("mill/spouts.txt") else panic("there's no sheet") }
+
+test "p is refused after a figure changes, and prints the new figures once they're reloaded"
+    with scenarios {
+  at_the_sample_mill(() => {
+    running = open_screen(hours: 24)
+    raise_the_ash_of_mids()
+    press(running, "p", "Not printed: the tables have changed since they were read. Press r")
+    expect read_file("mill/spouts.txt") is none
+
+    press(running, "rp", "Written to spouts.txt")
+    expect sheet_text().contains("WARNING: Patent is outside its limits")
+    expect sheet_text().contains("0.454  max 0.42")
+    expect sheet_text().ends_with("Day's value: 91,082.40\n")
   })
 }
