@@ -1,5 +1,7 @@
 import system { FakeDisk }
-import ./examples { Sketch, rearranged, small_grades, small_mill, small_streams, white }
+import ./examples {
+  Sketch, corrections, rearranged, small_grades, small_mill, small_streams, white,
+}
 import ./workbook { Layout, Workbook }
 
 with Fs, Disk, FileInfo, FileControl = FakeDisk.new()
@@ -41,26 +43,6 @@ fn refusal() -> Text {
   save_a_move() catch e { return e.message }
   "saved"
 }
-
-// Each pair is a piece of one of the small mill's tables, and what someone changes it to.
-const corrections: List<(Text, Text)> = [
-  ("White,500", "White,500.01"),
-  ("500,10,", "500,10.0001,"),
-  (",12,,0.5", ",12.0001,,0.5"),
-  (",,0.5", ",0.0001,0.5"),
-  ("0.5,10", "0.5001,10"),
-  ("0.5,10", "0.5,10.001"),
-  ("Feed,200", "Feed,200.01"),
-  ("Feed,200", "Rye,300,,,,,\nFeed,200"),
-  ("C1,", "C2,"),
-  ("1000,", "1000.001,"),
-  (",11,", ",11.0001,"),
-  ("0.4,", "0.4001,"),
-  ("White|Brown,White", "White,White"),
-  ("White|Brown,White", "White|Brown,Brown"),
-  ("Bran,500,16,5,Feed,Feed\n", ""),
-  ("Feed,Feed\n", "Feed,Feed\nIdle,0,0,0,Feed,Feed\n"),
-]
 
 test "the least change to either table stops a save" {
   (was, now) = each(corrections)

@@ -10,7 +10,7 @@ import zone
 import extra/term_ui as ui
 import ./app { App }
 import ./folder
-import ./mill { Mill }
+import ./mill { Mill, has_same_figures }
 import ./sheet
 import ./units { Hours }
 import ./view
@@ -51,6 +51,13 @@ fn perform(edit state: App, request: view.Request, home: Path, local: zone.Zone)
   claim before sheet.settings(printed, _, _) { printed == old state.mill }
   claim before folder.write_sheet(_, page) {
     request is :print and last sheet.settings returned made and made == page
+  }
+
+  // A sheet is only written once the tables have been read again, and found to have its figures.
+  claim before folder.write_sheet(_, _) {
+    last folder.load returned found
+      and found == old state.saved
+      and has_same_figures(old state.mill, found)
   }
 
   // Neither counts as done until the file has been written.

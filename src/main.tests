@@ -5,7 +5,7 @@ import server/scenarios {
   CommandResult, HostProcess, becomes_true, main_host, power_loss, read_file, run_command,
   set_disk_fault, start_command, write_file,
 }
-import ./examples { small_grades, small_streams }
+import ./examples { corrections, small_grades, small_streams }
 
 fn at_the_mill(story: fn()) {
   files: [(Str, [u8])] = [("mill/grades.csv", small_grades), ("mill/streams.csv", small_streams)]
@@ -427,4 +427,36 @@ test "p is refused after a figure changes, and prints the new figures once they'
     expect sheet_text().contains("0.454  max 0.42")
     expect sheet_text().ends_with("Day's value: 91,082.40\n")
   })
+}
+
+// The old sheet has to stay, and r has to work where the refusal says to press it.
+fn check_that_p_is_refused(keys_before: Str, change_the_tables: fn()) {
+  running = open_screen()
+  press(running, "p\rs\rw", "Saved the lanes")
+  type_and_wait(running, keys_before)
+  before = sheet_text()
+  change_the_tables()
+
+  press(running, "p", "Not printed")
+  expect screen(running).contains("Press r") and sheet_text() == before
+  press(running, "r", "eloaded")
+}
+
+test "the least change to either table stops a print" with scenarios {
+  at_the_mill(() => check_that_p_is_refused(each("", "q"), () => {
+    (was, now) = each(corrections)
+    write_file("mill/grades.csv", small_grades.replace(was, now))
+    write_file("mill/streams.csv", improved(small_streams).replace(was, now))
+  }))
+}
+
+test "a table that can't be read stops a print" with scenarios {
+  at_the_mill(() => check_that_p_is_refused(each("", "q"), () => {
+    file = each("mill/grades.csv", "mill/streams.csv")
+    match each(0..3) {
+      0 => scenarios.remove_file(file)
+      1 => write_file(file, "name\n")
+      else => write_file(file, [0xff, 0xfe, 'n', 0])
+    }
+  }))
 }

@@ -162,8 +162,11 @@ test "any keys on any screen can all be undone" (
   expect state.mill == sketch.mill()
 }
 
-fn requests_after(keys: Str) -> List<Request> {
+// The keys follow a move, which may have been saved.
+fn requests_after(keys: Str, is_saved: Bool) -> List<Request> {
   var state = App.new(small_mill()), session = ui.Session.new((80, 24)), made = List<Request>()
+  _ = frame_after(edit state, "s\r")
+  if is_saved { state.mark_saved() }
   session.send_keys(keys, uses_alt: false)
   _ = session.render((edit provider) => with ui.View = edit provider {
     show(edit state, (edit _state, request) => made.push(request))
@@ -172,11 +175,13 @@ fn requests_after(keys: Str) -> List<Request> {
   made
 }
 
-// A save that's refused tells the miller to reload.
-test "wherever w saves, r reloads" {
+// A save or a print that's refused tells the miller to reload.
+test "wherever w saves or p prints, r reloads" {
   keys: List<Text> = ["h", " ", "\r", "s", "u", "?", "q", escape]
-  route = "s\r{each(keys)}{each(keys)}"
-  if requests_after("{route}w") == [:save] { expect requests_after("{route}r") == [:reload] }
+  (route, is_saved) = ("{each(keys)}{each(keys)}", each(false, true))
+  if not requests_after("{route}{each("w", "p")}", is_saved).is_empty() {
+    expect requests_after("{route}r", is_saved) == [:reload]
+  }
 }
 
 table Arrow | key: Str {
