@@ -11,9 +11,6 @@
   So if a move is printed and then undone, the second sheet doesn't mark that spout, and after a
   restart no earlier move is marked. Marking against the last sheet would suit that, but a corrected
   reprint would then lose the first one's marks. Either way, the sheet gives every spout's setting.
-- **Should printing be refused when the tables have changed, as saving is?** It prints the figures
-  on the screen, so it can miss a warning that newer ones would give. And if a reload changes only
-  figures, `q` doesn't ask for a new sheet.
 - **Should an old spouts.txt be checked at the start?** It isn't read. After a run that saved but
   didn't print, or printed but didn't save, it disagrees with the tables and the next run won't say.
 - **Are streams or grades renamed while the miller works?** A new name counts as a new one, so a
@@ -34,6 +31,7 @@
 5. A suggestion raises the day's value by just what it says, and no safe move or swap that pays is missed.
 6. The printed settings are the arrangement that I accepted, with each spout on them once.
 7. Saving never damages my figures, or overwrites ones that changed while I was working.
+8. No sheet is printed from figures that the tables had already replaced.
 
 ## Other rules
 - A figure that's exactly on a limit or an order passes.
@@ -46,8 +44,9 @@
 - Figures are read exactly or refused: flows and orders have up to 3 decimals and go to a million,
   percentages up to 4 decimals, and prices up to 2 and go to a billion. None is negative.
 - Names must differ by more than case. A grade's can't have a `|`. Feed is always the last lane.
-- Saving is refused if either table's figures have changed since they were read, or if another
-  program is known to have streams.csv open for writing.
+- Saving and printing are refused if either table can't be read, or if its figures, names, lanes or
+  order of rows have changed since they were read or saved. Saving is also refused if another program
+  is known to have streams.csv open for writing.
 - Reloading makes the unsaved moves again by name, in any case, lists any that it can't, and forgets
   the rest of the undo history. An unsaved move wins over a newer lane in the table. A swap counts as
   two moves, so one half may be kept without the other.

@@ -21,6 +21,17 @@ pub fn holds(folder: Path, mill: Mill) -> Bool {
   found == mill
 }
 
+// Fails unless the tables can be read, and still describe `saved`.
+pub fn check_unchanged(folder: Path, saved: Mill) {
+  found = load(folder, saved.hours) catch e {
+    fail FolderError {
+      message: "the tables can't be read. Press r once this is mended: {e.message}",
+    }
+  }
+
+  if found != saved { fail FolderError { message: changed().message } }
+}
+
 // `saved` is the mill that the folder is thought to hold. If it holds another, then `arranged` was
 // judged on figures that are out of date, and it isn't saved.
 pub fn save(folder: Path, saved: Mill, arranged: Mill) {

@@ -89,6 +89,10 @@ fn perform(edit state: App, request: view.Request, home: Path, local: zone.Zone)
     }
     :print => {
       page = sheet.settings(state.mill, state.opening, time_stamp(local))
+      folder.check_unchanged(home, state.saved) catch e {
+        return state.notice.add("Not printed: {e.message}")
+      }
+
       folder.write_sheet(home, page) catch e {
         state.mark_print_failed()
         return state.notice.add("Not printed: {e.message}")

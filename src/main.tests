@@ -460,3 +460,28 @@ test "a table that can't be read stops a print" with scenarios {
     }
   }))
 }
+
+test "the miller's own saves don't stop a print, and nor does a change that's not to a figure"
+    with scenarios {
+  at_the_mill(() => {
+    running = open_screen()
+    set_disk_fault(each(:ok, :full, :error_after(1)), optional: true)
+    type_and_wait(running, "s\rw")
+    set_disk_fault(:ok)
+    write_file("mill/grades.csv", small_grades.replace("500", "500.00").replace("\n", ",note\r\n"))
+    press(running, "{each("", "u")}p", "Written to spouts.txt")
+  })
+}
+
+test "a print that races another miller's save says what it did, and the next one is refused"
+    with scenarios {
+  at_the_mill(() => {
+    (printer, saver) = (open_screen(), open_screen())
+    press(saver, "s\r", "unsaved")
+    saver.type_text("w")
+    type_and_wait(printer, "p")
+    expect screen(printer).contains("Not printed") == (read_file("mill/spouts.txt") is none)
+    expect read_file("mill/streams.csv") == improved(small_streams)
+    press(printer, "\x1bp", "Not printed: the tables have changed")
+  })
+}

@@ -126,15 +126,10 @@ fn browsing_keys(edit state: App, perform: fn(edit App, Request)) {
   if ui.is_pressed(:char('s'), help: "suggest") { state.consider(0) }
   if ui.is_pressed(:char('u'), help: "undo") { state.undo() }
   if ui.is_pressed(:char('p'), help: "print") { perform(edit state, :print) }
-  saving_keys(edit state, perform)
-  if ui.is_pressed(:char('?'), help: "help") { state.read("Help", help) }
-  if ui.is_pressed(:char('q'), help: "quit") { state.ask_to_leave() }
-}
-
-// These go together, since a save that's refused asks for a reload.
-fn saving_keys(edit state: App, perform: fn(edit App, Request)) {
   if ui.is_pressed(:char('w'), help: "save") { perform(edit state, :save) }
   if ui.is_pressed(:char('r'), help: "reload") { perform(edit state, :reload) }
+  if ui.is_pressed(:char('?'), help: "help") { state.read("Help", help) }
+  if ui.is_pressed(:char('q'), help: "quit") { state.ask_to_leave() }
 }
 
 fn page_dialog(edit state: App, heading: Str, page: Str) {
@@ -154,7 +149,7 @@ fn leaving_dialog(edit state: App, perform: fn(edit App, Request)) {
   ui.dialog("leave", "Before you go", width: :fixed(58), () => {
     if not state.is_saved() {
       ui.text("The lanes haven't been saved.")
-      saving_keys(edit state, perform)
+      if ui.is_pressed(:char('w'), help: "save") { perform(edit state, :save) }
     }
 
     if not state.is_printed() {
@@ -162,6 +157,8 @@ fn leaving_dialog(edit state: App, perform: fn(edit App, Request)) {
       if ui.is_pressed(:char('p'), help: "print") { perform(edit state, :print) }
     }
 
+    // A save or a print that's refused asks for a reload.
+    if ui.is_pressed(:char('r'), help: "reload") { perform(edit state, :reload) }
     if ui.is_pressed(:char('y'), help: "quit anyway") { ui.quit() }
     if ui.is_pressed(:escape, help: "stay") { state.cancel() }
     ui.label("")
