@@ -485,3 +485,59 @@ test "a print that races another miller's save says what it did, and the next on
     press(printer, "\x1bp", "Not printed: the tables have changed")
   })
 }
+
+fn leave(running: HostProcess, keys: Str) {
+  running.type_text(keys)
+  expect running.wait_for_exit(10s) == 0
+}
+
+const out_of_date = "spouts.txt is out of date."
+
+test "a reload that changes a printed figure says so, and q asks" with scenarios {
+  at_the_sample_mill(() => {
+    leave(open_screen(hours: 24), "p\x1brq")
+
+    running = open_screen(hours: 24)
+    type_and_wait(running, "p\x1b")
+    raise_the_ash_of_mids()
+    press(running, "r", out_of_date)
+    press(running, "q", "Before you go")
+  })
+}
+
+test "a move that was saved but not printed is noticed by the next run" with scenarios {
+  at_the_sample_mill(() => {
+    leave(open_screen(hours: 24), "p\x1bs\rwqy")
+
+    running = open_screen(hours: 24)
+    expect screen(running).contains(out_of_date)
+    press(running, "q", "Before you go")
+  })
+}
+
+test "a move that was printed but not saved is noticed by the next run" with scenarios {
+  at_the_sample_mill(() => {
+    leave(open_screen(hours: 24), "s\rp\x1bqy")
+    running = open_screen(hours: 24)
+    expect screen(running).contains(out_of_date)
+  })
+}
+
+test "a move that was saved and printed leaves the next run nothing to do" with scenarios {
+  at_the_sample_mill(() => {
+    leave(open_screen(hours: 24), "s\rwp\x1bq")
+    running = open_screen(hours: 24)
+    expect not screen(running).contains("spouts.txt")
+    leave(running, "q")
+  })
+}
+
+test "a spouts.txt that isn't a sheet is out of date, until p replaces it" with scenarios {
+  at_the_sample_mill(() => {
+    write_file("mill/spouts.txt", "hello")
+    running = open_screen(hours: 24)
+    expect screen(running).contains(out_of_date)
+    leave(running, "p\x1bq")
+    expect sheet_text().ends_with("119,894.40\n") and not sheet_text().contains("TURN")
+  })
+}
