@@ -541,3 +541,68 @@ test "a spouts.txt that isn't a sheet is out of date, until p replaces it" with 
     expect sheet_text().ends_with("119,894.40\n") and not sheet_text().contains("TURN")
   })
 }
+
+// What can happen at the small mill. Each change to a file is followed by a reload.
+table Act                    | keys: Str {
+  print                      | "p\x1b"
+  brown_to_white             | "hhlkkk h\r"
+  brown_to_feed              | "hhlkkk l\r"
+  white_to_brown             | "hhjjj l\r"
+  white_to_feed              | "hhjjj ll\r"
+  undo                       | "u"
+  save                       | "w"
+  reload                     | "r"
+  change_a_flow              | "r"
+  change_a_limit             | "r"
+  change_too_little_to_print | "r"
+  spoil_the_sheet            | "r"
+  restart                    | ""
+}
+
+fn toggle(file: Str, one: Str, other: Str) {
+  text = read_file(file) else panic("the table is there")
+  write_file(
+    file,
+    if text.contains(one) { text.replace(one, other) } else { text.replace(other, one) },
+  )
+}
+
+fn Act.play(self, edit running: HostProcess) {
+  match self {
+    :change_a_flow => toggle("mill/streams.csv", "C1,1000,", "C1,900,")
+    :change_a_limit => toggle("mill/grades.csv", ",0.5,", ",0.39,")
+    :change_too_little_to_print => toggle("mill/streams.csv", "Bran,500,16,", "Bran,500,16.0001,")
+    :spoil_the_sheet => write_file("mill/spouts.txt", "hello")
+    :restart => {
+      running.type_text("\x03")
+      expect running.wait_for_exit(1s) == 130
+      running = open_screen()
+    }
+    else => {}
+  }
+
+  type_and_wait(running, @keys)
+}
+
+fn without_time_or_marks(page: Str) -> List<Text> {
+  lines = page.lines().filter(line => not line.starts_with("Printed"))
+  lines.map(line => Text(line.cut_text("<-").0.trim_end()))
+}
+
+test "whatever has happened, q asks just when the sheet isn't what would be printed now" (
+  acts: [Act; 6],
+) with scenarios {
+  at_the_mill(() => {
+    var running = open_screen()
+    Act.print.play(edit running)
+    for act in acts { act.play(edit running) }
+    is_said = screen(running).contains(out_of_date)
+
+    // Once the lanes are saved, --print gives what p would, and q has nothing else to ask about.
+    type_and_wait(running, "wq")
+    wanted = run_command("mill --print --hours 10").stdout
+    is_out_of_date = without_time_or_marks(sheet_text()) != without_time_or_marks(wanted)
+    expect (running.exit_code() is none) == is_out_of_date
+    if acts[5].keys == "r" or acts[5] is :restart { expect is_said == is_out_of_date }
+  })
+}
