@@ -11,8 +11,6 @@
   So if a move is printed and then undone, the second sheet doesn't mark that spout, and after a
   restart no earlier move is marked. Marking against the last sheet would suit that, but a corrected
   reprint would then lose the first one's marks. Either way, the sheet gives every spout's setting.
-- **Should an old spouts.txt be checked at the start?** It isn't read. After a run that saved but
-  didn't print, or printed but didn't save, it disagrees with the tables and the next run won't say.
 - **Are streams or grades renamed while the miller works?** A new name counts as a new one, so a
   reload reports its unsaved moves as lost. A renamed stream loses its TURN mark, and each spout of a
   renamed grade gets one. Following a rename would need a column of ids.
@@ -32,6 +30,8 @@
 6. The printed settings are the arrangement that I accepted, with each spout on them once.
 7. Saving never damages my figures, or overwrites ones that changed while I was working.
 8. No sheet is printed from figures that the tables had already replaced.
+9. `q` never leaves an out-of-date sheet behind without asking, going by the sheet and the tables as
+   they were last read or written.
 
 ## Other rules
 - A figure that's exactly on a limit or an order passes.
@@ -55,5 +55,11 @@
 - The sheet marks the spouts to turn against the settings when the program started, so `--print`
   marks none. A spout that a reload adds is marked against the lane it came in. The sheet has
   the local time.
-- `q` asks first if changes aren't saved or printed, or if the last try at either failed, since it
-  may have changed its file anyway. Ctrl-C or a signal leaves without saving.
+- spouts.txt is out of date when it differs, apart from its time, its marks and its line endings,
+  from what `p` would print now, so one for other `--hours` is too. So is one that can't be read as a
+  whole sheet. It's read at the start and at each reload, and the screen then says if it's out of date.
+- `q` asks first if changes aren't saved, if the sheet is out of date, or if the last try at writing
+  either failed, since it may have changed its file anyway. After a refused print, it asks about any
+  sheet until a reload or a print. With no spouts.txt, it asks if the settings differ from the last
+  ones printed, or else those at the start.
+- Ctrl-C or a signal leaves without saving.

@@ -3,9 +3,12 @@
 import ./advice { Suggestion }
 import ./history { History }
 import ./mill { Change, Lane, Mill, earnings, has_same_figures, turns_into }
+import ./sheet { Sheet, SheetFile }
 
 pub const nothing_to_suggest =
   "No single move or swap raises the day's value without harming a grade."
+
+pub const old_sheet = "The sheet in spouts.txt is out of date."
 
 // A stream that has been picked up. It would go to the cursor's lane, in exchange for `partner` if
 // there is one.
@@ -26,8 +29,11 @@ pub type App {
   has_save_failed: Bool = false,
   // Each spout's setting when the program first read it.
   pub readonly opening: Map<Text, Text>,
-  // The settings that need no new sheet, or none after a print that failed.
+  // spouts.txt, as it was last read or written.
+  pub readonly sheet_file: SheetFile,
+  // The settings that need no sheet if there isn't one, or none after a print that failed.
   printed: Map<Text, Text>?,
+  was_print_refused: Bool = false,
   // It's frozen because the state is copied at every key, and a large mill has many.
   pub readonly suggestions: Frozen<List<Suggestion>>,
   pub readonly mode: Mode = :browsing,
@@ -62,6 +68,7 @@ pub type App {
 
   claim every method except [mark_saved, mark_save_failed, reload] { @saved == old @saved }
   claim every method except [mark_printed, mark_print_failed] { @printed == old @printed }
+  claim every method except [mark_printed, reload] { identical(@sheet_file, old @sheet_file) }
 
 spec fn can_hold(mill: Mill, hold: Hold, lane: Lane) -> Bool {
   hold.stream < mill.streams.size
@@ -71,17 +78,21 @@ spec fn can_hold(mill: Mill, hold: Hold, lane: Lane) -> Bool {
     }
 }
 
-pub fn App.new(take mill: Mill) -> App {
+pub fn App.new(take mill: Mill, take sheet_file: SheetFile = :missing) -> App {
   claim result.mill == old mill and result.saved == old mill and result.history.earlier.is_empty()
 
-  App {
+  var state = App {
     suggestions: Frozen.of(advice.suggestions(mill)),
     saved: mill,
     opening: mill.settings(),
+    sheet_file,
     printed: mill.settings(),
     history: History.new(),
     mill,
   }
+
+  if state.has_old_sheet() { state.notice = old_sheet }
+  state
 }
 
 // The stream under the cursor, or none if its lane is empty. In a lane with too few streams it's
@@ -225,10 +236,34 @@ pub fn App.mark_save_failed(edit self, is_in_table: Bool) {
   @has_save_failed = true
 }
 
-// Settings that haven't changed don't need a new sheet.
-pub fn App.is_printed(self) -> Bool { @mill.settings() == @printed }
+// Returns whether spouts.txt differs, apart from its time and its marks, from what p would print.
+pub fn App.has_old_sheet(self) -> Bool {
+  match @sheet_file {
+    :missing => false
+    :unreadable | :not_a_sheet => true
+    :holds(found) => found.value.body != Sheet.of(@mill).body
+  }
+}
 
-pub fn App.mark_printed(edit self) { @printed = @mill.settings() }
+// Returns whether the miller can leave without printing.
+pub fn App.is_printed(self) -> Bool {
+  // Any spouts.txt that's left behind is the sheet of this arrangement, with these figures.
+  claim if result and @sheet_file is not :missing {
+    @sheet_file is :holds(found) and found.value.body == Sheet.of(@mill).body
+  }
+
+  if @sheet_file is :missing { return @mill.settings() == @printed }
+  @printed is not none and not @was_print_refused and not @has_old_sheet()
+}
+
+pub fn App.mark_printed(edit self) {
+  @sheet_file = :holds(Frozen.of(Sheet.of(@mill)))
+  @printed = @mill.settings()
+  @was_print_refused = false
+}
+
+// The tables are no longer the ones on the screen, so a sheet that matches it can't be trusted.
+pub fn App.mark_print_refused(edit self) { @was_print_refused = true }
 
 // The file may have the old sheet or the new one.
 pub fn App.mark_print_failed(edit self) {
@@ -242,9 +277,10 @@ pub fn App.read(edit self, title: Str, page: Str) { @mode = :reading(title, page
 pub fn App.ask_to_leave(edit self) { @mode = :leaving }
 
 // Starts again from newer tables. Each unsaved move is made again by name, where it still can be.
-pub fn App.reload(edit self, take fresh: Mill) {
+pub fn App.reload(edit self, take fresh: Mill, take sheet_file: SheetFile) {
   // Undoing all of those moves gives what the tables have.
   claim (@history.earlier.first() else @mill) == old fresh and @saved == old fresh
+  claim identical(@sheet_file, old sheet_file)
 
   var mill = copy fresh, moves = History.new(), lost = List<Text>()
   for at, stream in @mill.streams {
@@ -265,7 +301,7 @@ pub fn App.reload(edit self, take fresh: Mill) {
   }
 
   self = App {
-    ..App.new(mill),
+    ..App.new(mill, sheet_file),
     saved: fresh,
     opening,
     printed: @printed,
@@ -273,6 +309,7 @@ pub fn App.reload(edit self, take fresh: Mill) {
     notice: "Reloaded the tables.",
   }
 
+  if @has_old_sheet() { @notice.add(" {old_sheet}") }
   if not lost.is_empty() {
     @notice.add(" These can't go where you had put them: {lost.join(", ")}.")
   }

@@ -87,7 +87,7 @@ test "reloading keeps or reports each unsaved move, and takes all else from the 
       }
     }
 
-    state.reload(mill_of(book))
+    state.reload(mill_of(book), :missing)
     expect state.mill == mill_of(expected) and state.is_saved() == (expected == book)
     report = if lost.is_empty() {
       ""
@@ -110,7 +110,8 @@ test "a name whose case has changed keeps its move, and its mark on the sheet" {
   state.carry(1, white)
   (spout, grade) = (each("B1", "b1"), each("White", "WHITE"))
   state.reload(
-    tables.read_mill(small_grades.replace("White", grade), small_streams.replace("B1", spout), 10)
+    tables.read_mill(small_grades.replace("White", grade), small_streams.replace("B1", spout), 10),
+    :missing,
   )
   expect state.notice == "Reloaded the tables."
   expect turns_on_the_sheet(state) == ["{spout} 300 {grade} <- TURN from Brown"]
@@ -118,11 +119,14 @@ test "a name whose case has changed keeps its move, and its mark on the sheet" {
 
 test "a spout that a reload added is marked on the sheet once it's moved" {
   var state = App.new(small_mill())
-  state.reload(tables.read_mill(small_grades, "{small_streams}B3,10,12,0.5,White|Brown,Brown", 10))
+  state.reload(
+    tables.read_mill(small_grades, "{small_streams}B3,10,12,0.5,White|Brown,Brown", 10),
+    :missing,
+  )
   expect turns_on_the_sheet(state).is_empty()
 
   state.carry(4, white)
   state.mark_saved()
-  state.reload(state.saved)
+  state.reload(state.saved, :missing)
   expect turns_on_the_sheet(state) == ["B3 10 White <- TURN from Brown"]
 }

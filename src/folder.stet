@@ -1,6 +1,7 @@
 // The mill's folder, which has its two tables and the sheet of spout settings.
 import io
 import ./mill { Mill }
+import ./sheet { SheetFile }
 import ./tables { BadTable, grades_file, streams_file }
 import ./units { Hours }
 
@@ -60,12 +61,33 @@ pub fn save(folder: Path, saved: Mill, arranged: Mill) {
   })
 }
 
-pub fn write_sheet(folder: Path, sheet: Str) {
-  claim before io.save(_, written, _) { written == sheet.bytes }
+// Nothing may stop the program here, so it doesn't wait on a pipe, or read a file of any size that
+// doesn't begin like a sheet.
+pub fn read_sheet(folder: Path) -> SheetFile {
+  path: Path = "{folder}/{sheet_file}"
+  bytes = {
+    details = io.stat(path) else return :missing
+    if details.kind is not :file { return :not_a_sheet }
+    start = io.open(path).read_exact(0, "\u{feff}{sheet.title}".size) else return :not_a_sheet
+    if not start.contains(sheet.title) { return :not_a_sheet }
+    io.read(path)
+  } catch _ {
+    return :unreadable
+  }
+
+  if bytes.utf8() is some(page) and sheet.read(page) is some(found) {
+    return :holds(Frozen.of(found))
+  }
+
+  :not_a_sheet
+}
+
+pub fn write_sheet(folder: Path, page: Str) {
+  claim before io.save(_, written, _) { written == page.bytes }
   claim if succeeds { io.save returned _ }
   claim never uses files except [io.save]
 
-  explained(() => io.save("{folder}/{sheet_file}", sheet))
+  explained(() => io.save("{folder}/{sheet_file}", page))
 }
 
 fn changed() -> BadTable {

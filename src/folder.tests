@@ -77,3 +77,21 @@ test "a row isn't lost if the program that adds it opened the table before a sav
   expect io.read_text("mill/streams.csv") == "{small_streams}Germ,40,25,4,Feed,Feed\n"
   expect answer == "another program has streams.csv open. Close it there, and save again."
 }
+
+test "whatever is in the sheet's place, reading it gives an answer" {
+  put_tables(small_grades, small_streams)
+  expect read_sheet("mill") is :missing
+
+  io.make_folders("mill/spouts.txt")
+  expect read_sheet("mill") is :not_a_sheet
+  io.remove("mill/spouts.txt")
+
+  io.save("mill/spouts.txt", concat([
+    each("", "hello", "{sheet.title}\n\n\n"),
+    List.filled(each(0, 99), u8(0xff)),
+  ]))
+  expect read_sheet("mill") is :not_a_sheet
+
+  Fs.denied = ["mill/spouts.txt"]
+  expect read_sheet("mill") is :unreadable
+}

@@ -73,8 +73,12 @@ fn perform(edit state: App, request: view.Request, home: Path, local: zone.Zone)
 
   // Only a reload changes the arrangement, and it's given the mill that has just been loaded.
   claim if request is not :reload { state.mill == old state.mill }
-  claim before App.reload(_, fresh) {
+  claim before App.reload(_, fresh, _) {
     last folder.load(_, hours) returned found and found == fresh and hours == old state.mill.hours
+  }
+
+  claim before App.reload(_, _, sheet_file) {
+    last folder.read_sheet returned found and identical(found, sheet_file)
   }
 
   match request {
@@ -90,6 +94,7 @@ fn perform(edit state: App, request: view.Request, home: Path, local: zone.Zone)
     :print => {
       page = sheet.settings(state.mill, state.opening, time_stamp(local))
       folder.check_unchanged(home, state.saved) catch e {
+        state.mark_print_refused()
         return state.notice.add("Not printed: {e.message}")
       }
 
@@ -106,7 +111,7 @@ fn perform(edit state: App, request: view.Request, home: Path, local: zone.Zone)
         return state.notice.add("Not reloaded: {e.message}")
       }
 
-      state.reload(fresh)
+      state.reload(fresh, folder.read_sheet(home))
     }
   }
 }
@@ -143,7 +148,7 @@ fn main() -> u8 {
 
   if options.print { return print_settings(loaded, local) }
 
-  var app = App.new(loaded)
+  var app = App.new(loaded, folder.read_sheet(options.folder.path()))
   ending = run_on_screen(edit app, options.folder.path(), local) catch e {
     return io.report(1, "flour-divider: can't use the terminal: {e}")
   }

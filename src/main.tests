@@ -542,13 +542,14 @@ test "a spouts.txt that isn't a sheet is out of date, until p replaces it" with 
   })
 }
 
-// What can happen at the small mill. Each change to a file is followed by a reload.
+// What can happen at the small mill. Each change to a file is followed by a reload. A move ends
+// with Esc, since if its lane was empty, Enter has picked up another stream.
 table Act                    | keys: Str {
   print                      | "p\x1b"
-  brown_to_white             | "hhlkkk h\r"
-  brown_to_feed              | "hhlkkk l\r"
-  white_to_brown             | "hhjjj l\r"
-  white_to_feed              | "hhjjj ll\r"
+  brown_to_white             | "hhlkkk h\r\x1b"
+  brown_to_feed              | "hhlkkk l\r\x1b"
+  white_to_brown             | "hhjjj l\r\x1b"
+  white_to_feed              | "hhjjj ll\r\x1b"
   undo                       | "u"
   save                       | "w"
   reload                     | "r"
@@ -604,5 +605,24 @@ test "whatever has happened, q asks just when the sheet isn't what would be prin
     is_out_of_date = without_time_or_marks(sheet_text()) != without_time_or_marks(wanted)
     expect (running.exit_code() is none) == is_out_of_date
     if acts[5].keys == "r" or acts[5] is :restart { expect is_said == is_out_of_date }
+  })
+}
+
+test "q asks about a sheet once a refused print has shown that the tables have changed"
+    with scenarios {
+  at_the_sample_mill(() => {
+    running = open_screen(hours: 24)
+    has_sheet = each(false, true)
+    if has_sheet { type_and_wait(running, "p\x1b") }
+    raise_the_ash_of_mids()
+    type_and_wait(running, "pq")
+    expect (running.exit_code() is none) == has_sheet
+  })
+}
+
+test "a sheet for a day of another length is out of date" with scenarios {
+  at_the_mill(() => {
+    leave(open_screen(hours: 16), "p\x1bq")
+    expect screen(open_screen()).contains(out_of_date)
   })
 }

@@ -18,6 +18,9 @@ pub fn Sheet.of(mill: Mill) -> Sheet {
   Sheet { settings: mill.settings(), body: body(mill, Map()) }
 }
 
+// What's in spouts.txt. A sheet is frozen because the interface's state is copied at every key.
+pub type SheetFile = missing | unreadable | not_a_sheet | holds(Frozen<Sheet>)
+
 // `was` has the settings from before the miller's changes, so that those spouts stand out.
 pub fn settings(mill: Mill, was: Map<Text, Text>, printed_at: Str) -> Text {
   "{title}\nPrinted {printed_at}. Check every spout.\n\n{body(mill, was)}"

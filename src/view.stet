@@ -154,6 +154,7 @@ fn leaving_dialog(edit state: App, perform: fn(edit App, Request)) {
 
     if not state.is_printed() {
       ui.text("These spout settings haven't been printed.")
+      if state.has_old_sheet() { ui.text(app.old_sheet) }
       if ui.is_pressed(:char('p'), help: "print") { perform(edit state, :print) }
     }
 
