@@ -491,6 +491,11 @@ fn leave(running: HostProcess, keys: Str) {
   expect running.wait_for_exit(10s) == 0
 }
 
+// The rows that have a mark, with each run of spaces as one.
+fn marks_on(page: Str) -> List<Text> {
+  page.lines().filter(line => line.contains("TURN")).map(line => line.words().list().join(" "))
+}
+
 const out_of_date = "spouts.txt is out of date."
 
 test "a reload that changes a printed figure says so, and q asks" with scenarios {
@@ -508,10 +513,16 @@ test "a reload that changes a printed figure says so, and q asks" with scenarios
 test "a move that was saved but not printed is noticed by the next run" with scenarios {
   at_the_sample_mill(() => {
     leave(open_screen(hours: 24), "p\x1bs\rwqy")
+    before = sheet_text()
+    expect marks_on(run_command("mill --print").stdout)
+      == ["Grader 1 380 Patent <- TURN from Bakers"]
+    expect sheet_text() == before
 
     running = open_screen(hours: 24)
     expect screen(running).contains(out_of_date)
     press(running, "q", "Before you go")
+    leave(running, "p")
+    expect marks_on(sheet_text()) == ["Grader 1 380 Patent <- TURN from Bakers"]
   })
 }
 
@@ -520,6 +531,8 @@ test "a move that was printed but not saved is noticed by the next run" with sce
     leave(open_screen(hours: 24), "s\rp\x1bqy")
     running = open_screen(hours: 24)
     expect screen(running).contains(out_of_date)
+    press(running, "p", "Written to spouts.txt")
+    expect marks_on(sheet_text()) == ["Grader 1 380 Bakers <- TURN from Patent"]
   })
 }
 
@@ -529,6 +542,8 @@ test "a move that was saved and printed leaves the next run nothing to do" with 
     running = open_screen(hours: 24)
     expect not screen(running).contains("spouts.txt")
     leave(running, "q")
+    printed = run_command("mill --print").stdout
+    expect printed.contains("Grader 1    380  Patent\n") and marks_on(printed).is_empty()
   })
 }
 
@@ -624,5 +639,24 @@ test "a sheet for a day of another length is out of date" with scenarios {
   at_the_mill(() => {
     leave(open_screen(hours: 16), "p\x1bq")
     expect screen(open_screen()).contains(out_of_date)
+  })
+}
+
+test "a move that was printed and then undone is marked on every later sheet" with scenarios {
+  at_the_sample_mill(() => {
+    running = open_screen(hours: 24)
+    for keys in ["s\rp\x1bup", "\x1bp"] {
+      type_and_wait(running, keys)
+      expect marks_on(sheet_text()) == ["Grader 1 380 Bakers <- TURN from Patent"]
+    }
+  })
+}
+
+test "a second sheet keeps the first one's marks" with scenarios {
+  at_the_sample_mill(() => {
+    type_and_wait(open_screen(hours: 24), "s\rp\x1bs\rp")
+    expect marks_on(sheet_text())
+      == ["Grader 1 380 Patent <- TURN from Bakers", "Duster 130 Clears <- TURN from Feed"]
+    expect sheet_text().ends_with("Day's value: 120,909.60\n")
   })
 }
