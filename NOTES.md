@@ -7,10 +7,6 @@
   toward the order. So a suggestion may take flour from a grade that's already outside its limits.
 - **What does flour beyond the order earn?** The grade's full price. An order is a floor, not a cap.
 - **Can every spout reach feed?** Only if its reach says so, as for any other lane.
-- **Does the program stay open across shifts?** TURN marks are against the settings when it started.
-  So if a move is printed and then undone, the second sheet doesn't mark that spout, and after a
-  restart no earlier move is marked. Marking against the last sheet would suit that, but a corrected
-  reprint would then lose the first one's marks. Either way, the sheet gives every spout's setting.
 - **Are streams or grades renamed while the miller works?** A new name counts as a new one, so a
   reload reports its unsaved moves as lost. A renamed stream loses its TURN mark, and each spout of a
   renamed grade gets one. Following a rename would need a column of ids.
@@ -32,6 +28,7 @@
 8. No sheet is printed from figures that the tables had already replaced.
 9. `q` never leaves an out-of-date sheet behind without asking, going by the sheet and the tables as
    they were last read or written.
+10. A spout whose setting differs from the last sheet that I printed is always marked.
 
 ## Other rules
 - A figure that's exactly on a limit or an order passes.
@@ -52,12 +49,15 @@
   two moves, so one half may be kept without the other.
 - A table may be a symbolic link only to a file in the mill's folder, and nothing is saved or printed
   through a link.
-- The sheet marks the spouts to turn against the settings when the program started, so `--print`
-  marks none. A spout that a reload adds is marked against the lane it came in. The sheet has
-  the local time.
+- The sheet has the local time.
+- A sheet from another copy of the program gives earlier settings if it's in spouts.txt at a reload
+  or a print. So does a failed print that left its sheet, or left a file that can't be read back.
+- A spout that one reload removes and another adds again keeps its earlier settings, and gains one.
+- If a grade with no flour is named exactly like another grade with a mark, such as
+  `White   <- TURN from Feed`, an old sheet can mean either. It's read as the mark.
 - spouts.txt is out of date when it differs, apart from its time, its marks and its line endings,
   from what `p` would print now, so one for other `--hours` is too. So is one that can't be read as a
-  whole sheet. It's read at the start and at each reload, and the screen then says if it's out of date.
+  whole sheet, and that gives no earlier settings.
 - `q` asks first if changes aren't saved, if the sheet is out of date, or if the last try at writing
   either failed, since it may have changed its file anyway. After a refused print, it asks about any
   sheet until a reload or a print. With no spouts.txt, it asks if the settings differ from the last

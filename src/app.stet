@@ -1,8 +1,9 @@
 // The state of the interface, and what the miller can do to it. Nothing here knows about the
 // screen.
 import ./advice { Suggestion }
+import ./earlier { Earlier }
 import ./history { History }
-import ./mill { Change, Lane, Mill, earnings, has_same_figures, turns_into }
+import ./mill { Change, Lane, Mill, Settings, earnings, has_same_figures, turns_into }
 import ./sheet { Sheet, SheetFile }
 
 pub const nothing_to_suggest =
@@ -27,12 +28,12 @@ pub type App {
   // The mill as its files have it.
   pub readonly saved: Mill,
   has_save_failed: Bool = false,
-  // Each spout's setting when the program first read it.
-  pub readonly opening: Map<Text, Text>,
+  // What a sheet's marks are against.
+  pub readonly earlier: Earlier,
   // spouts.txt, as it was last read or written.
   pub readonly sheet_file: SheetFile,
   // The settings that need no sheet if there isn't one, or none after a print that failed.
-  printed: Map<Text, Text>?,
+  printed: Settings?,
   was_print_refused: Bool = false,
   // It's frozen because the state is copied at every key, and a large mill has many.
   pub readonly suggestions: Frozen<List<Suggestion>>,
@@ -68,7 +69,16 @@ pub type App {
 
   claim every method except [mark_saved, mark_save_failed, reload] { @saved == old @saved }
   claim every method except [mark_printed, mark_print_failed] { @printed == old @printed }
-  claim every method except [mark_printed, reload] { identical(@sheet_file, old @sheet_file) }
+  claim every method except [note_sheet, mark_printed, mark_print_failed, reload] {
+    identical(@sheet_file, old @sheet_file)
+  }
+
+  // The sheet that was last read or written gives the latest settings, and none is ever forgotten.
+  claim if @sheet_file is :holds(found) {
+    @earlier.sheets.last() is some(last) and last.value == found.value.settings
+  }
+
+  claim every method { @earlier.keeps_sheets_of(old @earlier) }
 
 spec fn can_hold(mill: Mill, hold: Hold, lane: Lane) -> Bool {
   hold.stream < mill.streams.size
@@ -84,7 +94,7 @@ pub fn App.new(take mill: Mill, take sheet_file: SheetFile = :missing) -> App {
   var state = App {
     suggestions: Frozen.of(advice.suggestions(mill)),
     saved: mill,
-    opening: mill.settings(),
+    earlier: Earlier.new(mill.settings(), sheet_file.settings()),
     sheet_file,
     printed: mill.settings(),
     history: History.new(),
@@ -256,8 +266,15 @@ pub fn App.is_printed(self) -> Bool {
   @printed is not none and not @was_print_refused and not @has_old_sheet()
 }
 
+pub fn App.note_sheet(edit self, take found: SheetFile) {
+  @earlier.add_sheet(found.settings())
+  @sheet_file = found
+}
+
 pub fn App.mark_printed(edit self) {
-  @sheet_file = :holds(Frozen.of(Sheet.of(@mill)))
+  claim @earlier.sheets.last() is some(last) and last.value == @mill.settings()
+
+  @note_sheet(:holds(Frozen.of(Sheet.of(@mill))))
   @printed = @mill.settings()
   @was_print_refused = false
 }
@@ -265,10 +282,13 @@ pub fn App.mark_printed(edit self) {
 // The tables are no longer the ones on the screen, so a sheet that matches it can't be trusted.
 pub fn App.mark_print_refused(edit self) { @was_print_refused = true }
 
-// The file may have the old sheet or the new one.
-pub fn App.mark_print_failed(edit self) {
+// A print can fail after its sheet is in place. `found` is what it left, which may be that sheet if
+// it can't be read.
+pub fn App.mark_print_failed(edit self, take found: SheetFile) {
   claim not @is_printed()
 
+  @earlier.add_sheet(if found is :unreadable { @mill.settings() } else { found.settings() })
+  @sheet_file = found
   @printed = none
 }
 
@@ -295,15 +315,14 @@ pub fn App.reload(edit self, take fresh: Mill, take sheet_file: SheetFile) {
   }
 
   // A spout that's new starts where the tables have it.
-  var opening = copy @opening
-  for key, product in fresh.settings() {
-    if not opening.has(key) { opening[key] = product }
-  }
+  var earlier = copy @earlier
+  earlier.add_spouts(@saved.settings(), fresh.settings())
+  earlier.add_sheet(sheet_file.settings())
 
   self = App {
     ..App.new(mill, sheet_file),
     saved: fresh,
-    opening,
+    earlier,
     printed: @printed,
     history: moves,
     notice: "Reloaded the tables.",

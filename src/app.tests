@@ -101,7 +101,7 @@ test "reloading keeps or reports each unsaved move, and takes all else from the 
 
 fn turns_on_the_sheet(state: App) -> List<Text> {
   lines =
-    sheet.settings(state.mill, state.opening, "").lines().map(line => line.words().list().join(" "))
+    sheet.settings(state.mill, state.earlier, "").lines().map(line => line.words().list().join(" "))
   lines.filter(line => line.contains("TURN"))
 }
 
@@ -129,4 +129,48 @@ test "a spout that a reload added is marked on the sheet once it's moved" {
   state.mark_saved()
   state.reload(state.saved, :missing)
   expect turns_on_the_sheet(state) == ["B3 10 White <- TURN from Brown"]
+}
+
+fn mill_with_b3(lane: Str) -> Mill {
+  tables.read_mill(small_grades, "{small_streams}B3,10,12,0.5,White|Brown|Feed,{lane}", 10)
+}
+
+test "a spout's lane on the first sheet is later than the lane that a reload added it in" {
+  var state = App.new(small_mill(), :holds(Frozen.of(Sheet.of(mill_with_b3("Feed")))))
+  state.reload(mill_with_b3("Brown"), :missing)
+  state.carry(4, white)
+  expect turns_on_the_sheet(state) == ["B3 10 White <- TURN from Feed"]
+}
+
+test "a spout that's removed and added again has both of those lanes" {
+  var state = App.new(mill_with_b3("White"))
+  state.reload(small_mill(), :missing)
+  state.reload(mill_with_b3("Brown"), :missing)
+  expect turns_on_the_sheet(state) == ["B3 10 Brown <- TURN from White"]
+  state.carry(4, white)
+  expect turns_on_the_sheet(state) == ["B3 10 White <- TURN from Brown"]
+}
+
+test "a lane that was only saved or reloaded isn't an earlier setting" {
+  var state = App.new(mill_with_b3("White"))
+  state.reload(mill_with_b3("Brown"), :missing)
+  state.carry(4, examples.feed)
+  state.mark_saved()
+  state.carry(4, white)
+  expect turns_on_the_sheet(state).is_empty()
+}
+
+test "a renamed stream or grade is a new one" {
+  var state = App.new(small_mill().after(:move(1, white)))
+  streams = small_streams.replace("B1", "B9").replace("White", "Fine")
+  state.reload(tables.read_mill(small_grades.replace("White", "Fine"), streams, 10), :missing)
+  expect turns_on_the_sheet(state) == ["C1 1,000 Fine <- TURN from White"]
+}
+
+test "a failed print counts if its file can't be read back" {
+  var state = App.new(small_mill())
+  state.carry(1, white)
+  state.mark_print_failed(:unreadable)
+  state.undo()
+  expect turns_on_the_sheet(state) == ["B1 300 Brown <- TURN from White"]
 }

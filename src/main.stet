@@ -9,9 +9,10 @@ import terminal
 import zone
 import extra/term_ui as ui
 import ./app { App }
+import ./earlier { Earlier }
 import ./folder
 import ./mill { Mill, has_same_figures }
-import ./sheet
+import ./sheet { SheetFile }
 import ./units { Hours }
 import ./view
 
@@ -24,6 +25,7 @@ claim never uses folder.write_sheet except [perform]
 claim never uses App.mark_saved except [perform]
 claim never uses App.mark_save_failed except [perform]
 claim never uses App.mark_printed except [perform]
+claim never uses App.note_sheet except [perform]
 claim never uses App.reload except [perform]
 
 // Divides a mill's flour streams among its grades. FOLDER has grades.csv and streams.csv.
@@ -48,7 +50,10 @@ fn perform(edit state: App, request: view.Request, home: Path, local: zone.Zone)
     request is :save and saved == old state.saved and arranged == old state.mill
   }
 
-  claim before sheet.settings(printed, _, _) { printed == old state.mill }
+  claim before sheet.settings(printed, earlier, _) {
+    printed == old state.mill and earlier.keeps_sheets_of(old state.earlier)
+  }
+
   claim before folder.write_sheet(_, page) {
     request is :print and last sheet.settings returned made and made == page
   }
@@ -92,14 +97,16 @@ fn perform(edit state: App, request: view.Request, home: Path, local: zone.Zone)
       state.notice.add("Saved the lanes in streams.csv.")
     }
     :print => {
-      page = sheet.settings(state.mill, state.opening, time_stamp(local))
+      // The sheet that this replaces may have come from another copy of the program.
+      state.note_sheet(folder.read_sheet(home))
+      page = sheet.settings(state.mill, state.earlier, time_stamp(local))
       folder.check_unchanged(home, state.saved) catch e {
         state.mark_print_refused()
         return state.notice.add("Not printed: {e.message}")
       }
 
       folder.write_sheet(home, page) catch e {
-        state.mark_print_failed()
+        state.mark_print_failed(folder.read_sheet(home))
         return state.notice.add("Not printed: {e.message}")
       }
 
@@ -129,8 +136,9 @@ fn run_on_screen(edit app: App, home: Path, local: zone.Zone) -> ui.Ending {
   ending
 }
 
-fn print_settings(mill: Mill, local: zone.Zone) -> u8 {
-  io.write_stdout(sheet.settings(mill, mill.settings(), time_stamp(local))) catch e {
+fn print_settings(mill: Mill, sheet_file: SheetFile, local: zone.Zone) -> u8 {
+  earlier = Earlier.new(mill.settings(), sheet_file.settings())
+  io.write_stdout(sheet.settings(mill, earlier, time_stamp(local))) catch e {
     return io.report(1, "flour-divider: can't print: {e}")
   }
 
@@ -146,9 +154,10 @@ fn main() -> u8 {
     return io.report(1, "flour-divider: {system.unquoted_line(e.message)}")
   }
 
-  if options.print { return print_settings(loaded, local) }
+  sheet_file = folder.read_sheet(options.folder.path())
+  if options.print { return print_settings(loaded, sheet_file, local) }
 
-  var app = App.new(loaded, folder.read_sheet(options.folder.path()))
+  var app = App.new(loaded, sheet_file)
   ending = run_on_screen(edit app, options.folder.path(), local) catch e {
     return io.report(1, "flour-divider: can't use the terminal: {e}")
   }

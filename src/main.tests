@@ -327,7 +327,7 @@ test "an undo makes the saved lanes and the sheet out of date, and Esc stays to 
     expect screen(running).contains("The lanes haven't been saved.")
     press(running, "\x1b", "pick up")
     press(running, "p", "Written to spouts.txt")
-    expect read_file("mill/spouts.txt") is some(page) and page.contains("B1       300  Brown\n")
+    expect sheet_text().contains("B1       300  Brown   <- TURN from White\n")
   })
 }
 
@@ -711,5 +711,15 @@ test "a failed print gives earlier settings just if it left its sheet" with scen
     earlier = [lanes_in_the_table(), lanes_on_the_sheet()]
     press(running, "up", "Written to spouts.txt")
     check_marks(earlier)
+  })
+}
+
+test "a sheet from another copy of the program counts, and a reload notices it" with scenarios {
+  at_the_mill(() => {
+    running = open_screen()
+    leave(open_screen(), "s\rp\x1bqy")
+    if each(false, true) { press(running, "r", out_of_date) }
+    press(running, "p", "Written to spouts.txt")
+    expect marks_on(sheet_text()) == ["B1 300 Brown <- TURN from White"]
   })
 }

@@ -97,7 +97,9 @@ pub fn Mill.lanes(self) -> List<Lane> { @streams.map(stream => stream.lane) }
 
 // The name of each stream's product, by the key of the stream's name. Unlike positions, these still
 // mean the same after the tables are edited.
-pub fn Mill.settings(self) -> Map<Text, Text> {
+pub type Settings = Map<Text, Text>
+
+pub fn Mill.settings(self) -> Settings {
   Map.of(@streams, stream => (name_key(stream.name), @products[stream.lane].name))
 }
 

@@ -1,7 +1,8 @@
 // The sheet of spout settings that's handed to the next shift.
 import unicode { display_width, name_key }
+import ./earlier { Earlier }
 import ./figures
-import ./mill { Mill }
+import ./mill { Mill, Settings }
 
 pub const title = "SPOUT SETTINGS FOR THE NEXT SHIFT"
 
@@ -11,23 +12,26 @@ const lane_heading = "Set to"
 // What `unicode.format_table` puts between columns.
 const gap = "  "
 
-// What a sheet says, apart from its time and its marks. `settings` are as in `Mill.settings`.
-pub data Sheet { settings: Map<Text, Text>, body: Text }
+// What a sheet says, apart from its time and its marks.
+pub data Sheet { settings: Settings, body: Text }
 
 pub fn Sheet.of(mill: Mill) -> Sheet {
-  Sheet { settings: mill.settings(), body: body(mill, Map()) }
+  Sheet { settings: mill.settings(), body: body(mill, Earlier.new(Map(), Map())) }
 }
 
 // What's in spouts.txt. A sheet is frozen because the interface's state is copied at every key.
 pub type SheetFile = missing | unreadable | not_a_sheet | holds(Frozen<Sheet>)
 
-// `was` has the settings from before the miller's changes, so that those spouts stand out.
-pub fn settings(mill: Mill, was: Map<Text, Text>, printed_at: Str) -> Text {
-  "{title}\nPrinted {printed_at}. Check every spout.\n\n{body(mill, was)}"
+pub fn SheetFile.settings(self) -> Settings {
+  if self is :holds(found) { found.value.settings } else { Map() }
 }
 
-fn body(mill: Mill, was: Map<Text, Text>) -> Text {
-  "{warnings(mill)}{spouts(mill, was)}\n"
+pub fn settings(mill: Mill, earlier: Earlier, printed_at: Str) -> Text {
+  "{title}\nPrinted {printed_at}. Check every spout.\n\n{body(mill, earlier)}"
+}
+
+fn body(mill: Mill, earlier: Earlier) -> Text {
+  "{warnings(mill)}{spouts(mill, earlier)}\n"
     + "Expected in a day of {figures.hours(mill.hours)} hours\n{products(mill)}\n"
     + "Day's value: {figures.money(mill.day_value())}\n"
 }
@@ -46,15 +50,12 @@ fn warnings(mill: Mill) -> Text {
   if text.is_empty() { text } else { "{text}\n" }
 }
 
-fn spouts(mill: Mill, was: Map<Text, Text>) -> Text {
+fn spouts(mill: Mill, earlier: Earlier) -> Text {
   var rows: List<List<Text>> = [["Spout", "kg/h", lane_heading]]
   for stream in mill.streams {
     product = mill.products[stream.lane].name
     var row: List<Text> = [stream.name, figures.flow(stream.flow), product]
-    if was.get(name_key(stream.name)) is some(before) and name_key(before) != name_key(product) {
-      row.push("{mark}{before}")
-    }
-
+    if earlier.turn_from(stream.name, product) is some(before) { row.push("{mark}{before}") }
     rows.push(row)
   }
 

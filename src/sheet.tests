@@ -3,8 +3,10 @@ import ./mill { Lane, Stream }
 import ./product { Product }
 import ./units { Flow }
 
+fn since(opening: Mill) -> Earlier { Earlier.new(opening.settings(), Map()) }
+
 test "the sheet has every spout, marks those to turn, and says what to expect" {
-  expect settings(small_mill().after(:move(1, white)), small_mill().settings(), "2027-01-07 06:00")
+  expect settings(small_mill().after(:move(1, white)), since(small_mill()), "2027-01-07 06:00")
     == """
       SPOUT SETTINGS FOR THE NEXT SHIFT
       Printed 2027-01-07 06:00. Check every spout.
@@ -27,15 +29,14 @@ test "the sheet has every spout, marks those to turn, and says what to expect" {
 }
 
 test "it warns of each grade that doesn't pass" {
-  text = settings(small_mill().after(:move(2, white)), small_mill().settings(), "")
+  text = settings(small_mill().after(:move(2, white)), since(small_mill()), "")
   expect text.contains("WARNING: White is outside its limits, and is valued as feed.\n")
   expect text.contains("WARNING: Brown is short of its order.\n")
 }
 
 test "each spout is listed once, with its lane" (sketch: Sketch) {
   mill = sketch.mill()
-  lines =
-    settings(mill, mill.settings(), "").lines().map(line => line.words().map(word => Text(word)))
+  lines = settings(mill, since(mill), "").lines().map(line => line.words().map(word => Text(word)))
   for stream in mill.streams {
     own = lines.filter(words => words.first() == stream.name)
     expect own.map(words => words.last() else "") == [mill.products[stream.lane].name]
@@ -48,7 +49,7 @@ test "just the spouts that were turned are marked, and just the grades that fail
 ) {
   opening = sketch.mill()
   mill = rearranged(opening, picks)
-  lines = settings(mill, opening.settings(), "").lines().map(line => line.words().list().join(" "))
+  lines = settings(mill, since(opening), "").lines().map(line => line.words().list().join(" "))
   for at, stream in mill.streams {
     (was, now) = (mill.products[opening.streams[at].lane].name, mill.products[stream.lane].name)
     mark = if was == now { "" } else { " <- TURN from {was}" }
@@ -62,9 +63,7 @@ test "just the spouts that were turned are marked, and just the grades that fail
   }
 }
 
-fn page_of(mill: Mill, opening: Mill) -> Text {
-  settings(mill, opening.settings(), "2027-01-07 06:00")
-}
+fn page_of(mill: Mill, opening: Mill) -> Text { settings(mill, since(opening), "2027-01-07 06:00") }
 
 // Parts of names that could be taken for the sheet's own words, or whose width isn't their size.
 const name_parts: List<Text> = [
