@@ -6,6 +6,7 @@ import ./mill { Mill, Settings }
 
 pub const title = "SPOUT SETTINGS FOR THE NEXT SHIFT"
 
+const after_time = ". Check every spout."
 const mark = "<- TURN from "
 const lane_heading = "Set to"
 
@@ -27,7 +28,7 @@ pub fn SheetFile.settings(self) -> Settings {
 }
 
 pub fn settings(mill: Mill, earlier: Earlier, printed_at: Str) -> Text {
-  "{title}\nPrinted {printed_at}. Check every spout.\n\n{body(mill, earlier)}"
+  "{title}\nPrinted {printed_at}{after_time}\n\n{body(mill, earlier)}"
 }
 
 fn body(mill: Mill, earlier: Earlier) -> Text {
@@ -89,14 +90,14 @@ pub fn read(page: Str) -> Sheet? {
   lines = page.lines()
   paragraphs = lines.split_where(line => line.is_empty())
   [first, time] = paragraphs[0] else return none
-  if first != title or not time.starts_with("Printed ") or not time.ends_with("every spout.") {
+  if first != title or not time.starts_with("Printed ") or not time.ends_with(after_time) {
     return none
   }
 
   at = try paragraphs.find_where(rows => rows.first() is some(row) and row.starts_with("Spout"))
-  [spout_table, [_, ..], [value, ..], ..] = paragraphs[at..] else return none
-  if not value.starts_with("Day's value: ") { return none }
-  rows = try read_spouts(spout_table, try read_table(paragraphs[at + 1][1..], "Protein"))
+  [spout_table, products_part, [value, ..], ..] = paragraphs[at..] else return none
+  if products_part.is_empty() or not value.starts_with("Day's value: ") { return none }
+  rows = try read_spouts(spout_table, try read_table(products_part[1..], "Protein"))
 
   var unmarked = paragraphs.map(paragraph => paragraph.join("\n"))
   unmarked[at] = spout_table[0] + rows.map(row => "\n{row.start}{gap}{row.rest}").join("")

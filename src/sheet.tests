@@ -176,3 +176,11 @@ test "an editor's line endings and byte-order mark don't change a sheet" {
   page = page_of(small_mill(), small_mill().after(:move(1, white)))
   expect read("\u{feff}{page.replace("\n", "\r\n")}") == Sheet.of(small_mill())
 }
+
+test "a change to any other character than the time's makes it another sheet" {
+  mill = small_mill().after(:move(2, white))
+  page = settings(mill, since(mill), "")
+  for at in 0..page.size {
+    expect read("{page[..at]}#{page[at + 1..]}") != Sheet.of(mill)
+  }
+}
