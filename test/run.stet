@@ -73,9 +73,15 @@ fn huge_mill() {
   io.save("streams.csv", stream_rows)
   play([("", "Best: Move S49 from G49 to G0"), ("s\r", "Best: Move S99 from G49 to G0")], "qwp")
   check_file("spouts.txt", "G0      <- TURN from G49\n")
+
+  // The next run finds that sheet up to date, and prints a move that it doesn't save.
+  play([("", "Best: Move S99 from G49 to G0")], "s\rqpy")
+  play([("", "spouts.txt is out of date")], "qp")
+  check_file("spouts.txt", "G49     <- TURN from G0\n")
 }
 
 fn main() {
   sample_mill()
+  io.remove("spouts.txt")
   huge_mill()
 }
