@@ -1,21 +1,7 @@
 # Notes
 
 ## Open questions
-- **What is a "passing grade" if it's within its limits but short of its order?** Taken the safer
-  way: it's protected too. A suggestion keeps it within its limits, and never makes it shorter.
-- **What does flour outside its grade's limits earn?** The price of feed, and none of it counts
-  toward the order. So a suggestion may take flour from a grade that's already outside its limits.
-- **What does flour beyond the order earn?** The grade's full price. An order is a floor, not a cap.
-- **Can every spout reach feed?** Only if its reach says so, as for any other lane.
-- **Are streams or grades renamed while the miller works?** A new name counts as a new one, so a
-  reload reports its unsaved moves as lost. A renamed stream loses its TURN mark, and each spout of a
-  renamed grade gets one. Following a rename would need a column of ids.
-- **Does another program write streams.csv while the miller works?** Rule 7 then has two gaps.
-  Its write can be lost if it opens the file while a save is under way, which is usually a few
-  milliseconds. And a save only knows that the file was open beforehand on Linux, for the miller's
-  own file on a local disk. Swapping the two files (`io.swap`) and checking the old one would close
-  the first gap there, but would replace the library's save with our own. On a shared drive, both
-  programs need to take a lock. Copies of this program on one machine already take turns.
+None.
 
 ## Rules that must always hold
 1. Every kilogram goes to exactly one product or to animal feed.
@@ -25,12 +11,21 @@
 5. A suggestion raises the day's value by just what it says, and no safe move or swap that pays is missed.
 6. The printed settings are the arrangement that I accepted, with each spout on them once.
 7. Saving never damages my figures, or overwrites ones that changed while I was working.
+   Two gaps are accepted. Another program's write can be lost if it opens streams.csv during a save.
+   And a save only knows that the file was already open on Linux, for my own file on a local disk.
 8. No sheet is printed from figures that the tables had already replaced.
 9. `q` never leaves an out-of-date sheet behind without asking, going by the sheet and the tables as
    they were last read or written.
 10. A spout whose setting differs from the last sheet that I printed is always marked.
 
 ## Other rules
+- A grade that's within its limits but short of its order is protected. A suggestion keeps it within
+  its limits, and never makes it shorter.
+- Flour outside its limits earns the price of feed, and fills no order. So a suggestion may take
+  flour from a grade that's already outside its limits.
+- Flour beyond an order earns the full price.
+- A spout reaches feed only if its reach says so.
+- A renamed stream or grade counts as a new one.
 - A figure that's exactly on a limit or an order passes.
 - An empty lane counts as within its limits, so no suggestion starts it with flour that's off spec.
   A suggestion may empty a grade that has no order.
