@@ -8,7 +8,8 @@ None.
 2. No stream is ever sent where its spout can't reach.
 3. A blend is weighted by flow, and is judged exactly, before any rounding for display.
 4. A suggestion never puts a passing grade outside its limits or below its ordered quantity.
-5. A suggestion raises the day's value by just what it says, and no safe move or swap that pays is missed.
+5. A suggestion raises the day's value by just what it says, and no safe move or swap of unlocked
+   spouts that pays is missed.
 6. The printed settings are the arrangement that I accepted, with each spout on them once.
 7. Saving never damages my figures, or overwrites ones that changed while I was working.
    Two gaps are accepted. Another program's write can be lost if it opens streams.csv during a save.
@@ -17,22 +18,35 @@ None.
 9. `q` never leaves an out-of-date sheet behind without asking, going by the sheet and the tables as
    they were last read or written.
 10. A spout whose setting differs from the last sheet that I printed is always marked.
+11. A plan harms no protected grade, and never ranks below the arrangement that I have. Accepting it
+    gives exactly the figures shown.
+12. No plan, suggestion, move, swap or undo turns a locked spout.
+13. A plan that's called best possible is the best.
 
 ## Other rules
-- A grade that's within its limits but short of its order is protected. A suggestion keeps it within
-  its limits, and never makes it shorter.
-- Flour outside its limits earns the price of feed, and fills no order. So a suggestion may take
-  flour from a grade that's already outside its limits.
+- A grade that's within its limits but short of its order is protected. A suggestion or a plan keeps
+  it within its limits, and never makes it shorter. A plan is judged only as it's finished.
+- Flour outside its limits earns the price of feed, and fills no order. So a suggestion or a plan
+  may take flour from a grade that's already outside its limits.
 - Flour beyond an order earns the full price.
 - A spout reaches feed only if its reach says so.
 - A renamed stream or grade counts as a new one.
 - A figure that's exactly on a limit or an order passes.
-- An empty lane counts as within its limits, so no suggestion starts it with flour that's off spec.
-  A suggestion may empty a grade that has no order.
+- An empty lane counts as within its limits, so no suggestion or plan starts it with flour that's off
+  spec. Either may empty a grade that has no order.
 - By hand, the miller may spoil a grade or leave it short. The preview and the sheet say so.
 - A figure that misses its limit or its order is rounded away from it, so it never looks like a
   pass. Money is rounded to the cent, so the lanes can add up to a few cents off the day's value.
+- The tonnes unfilled are rounded up, to as many decimals as the finest order has, and at least one.
 - Of suggestions that gain the same, moves come before swaps.
+- `b` while a plan is shown starts again with no limit.
+- A plan that finds nothing better only says "already the best" if it's best possible, and that's
+  within its limit and the locks.
+- `x` works only while no stream is held and no suggestion or plan is shown.
+- Choosing a stream to swap with passes over the locked ones, and names them.
+- A refused `u` undoes nothing, even of a plan whose other spouts are free, and stays next to undo.
+- A reload may set a locked spout to another lane, if the table does. It keeps the lock by name, in
+  any case, and drops the lock of a stream that's no longer there.
 - Figures are read exactly or refused: flows and orders have up to 3 decimals and go to a million,
   percentages up to 4 decimals, and prices up to 2 and go to a billion. None is negative.
 - Names must differ by more than case. A grade's can't have a `|`. Feed is always the last lane.
@@ -41,7 +55,7 @@ None.
   is known to have streams.csv open for writing.
 - Reloading makes the unsaved moves again by name, in any case, lists any that it can't, and forgets
   the rest of the undo history. An unsaved move wins over a newer lane in the table. A swap counts as
-  two moves, so one half may be kept without the other.
+  two moves and a plan as one for each turn, so some may be kept without the others.
 - A table may be a symbolic link only to a file in the mill's folder, and nothing is saved or printed
   through a link.
 - The sheet has the local time.
