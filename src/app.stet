@@ -219,10 +219,10 @@ pub fn App.undo(edit self) {
     @history.earlier + [@mill] == old @history.earlier
   }
 
-  change = @history.undo(edit @mill) else return @notice.add("There's nothing to undo.")
+  stream = @history.undo(edit @mill) else return @notice.add("There's nothing to undo.")
   @mode = :browsing
   @suggestions = Frozen.of(advice.suggestions(@mill))
-  @point_at(change.stream())
+  @point_at(stream)
 }
 
 pub fn App.is_saved(self) -> Bool {

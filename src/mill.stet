@@ -280,15 +280,18 @@ pub fn Mill.apply(edit self, change: Change) {
   }
 }
 
-// The change that would undo this one.
-pub fn Mill.inverse(self, change: Change) -> Change {
-  claim if @allows(change) {
-    @after(change).allows(result) and @after(change).after(result) == self
-  }
+pub spec fn has_lanes(mill: Mill, lanes: [Lane]) -> Bool {
+  lanes.size == mill.streams.size and every at, stream in mill.streams { stream.lane == lanes[at] }
+}
 
-  match change {
-    :move(stream, _) => :move(stream, @streams[stream].lane)
-    :swap(_, _) => change
+// Sets every spout at once. `lanes` has a lane for each stream, which its spout has to reach.
+pub fn Mill.arrange(edit self, lanes: [Lane]) {
+  require lanes.size == @streams.size
+  claim has_same_figures(self, old self) and has_lanes(self, lanes)
+
+  for stream, lane in lanes {
+    // allow(slow-guard): it only looks through one spout's reach.
+    if @streams[stream].lane != lane { @apply(:move(stream, lane)) }
   }
 }
 

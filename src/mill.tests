@@ -1,4 +1,4 @@
-import ./examples { brown, feed, mill_with, small_mill, stream, white, worth }
+import ./examples { Sketch, brown, feed, mill_with, rearranged, small_mill, stream, white, worth }
 
 test "the day's value adds up the lanes" {
   mill = small_mill()
@@ -35,4 +35,14 @@ test "a spout turns only to another lane that it can reach" {
 test "a swap needs both spouts to reach" {
   mill = small_mill()
   expect not mill.allows(:swap(1, each(1, 2, 3, 4))) and not mill.allows(:swap(3, 1))
+}
+
+test "setting every spout at once gives the mill that turning them one by one does" (
+  sketch: Sketch,
+  picks: [u8; 6],
+) {
+  turned = rearranged(sketch.mill(), picks)
+  var mill = sketch.mill()
+  mill.arrange(turned.lanes())
+  expect mill == turned
 }
