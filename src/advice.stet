@@ -1,6 +1,8 @@
-// Finds the single moves and swaps that raise the day's value and harm no grade.
+// Finds the single moves and swaps that raise the day's value, harm no grade and turn no locked
+// spout.
 import ./mill {
-  Change, Lane, Mill, Transfer, earnings, is_within_limits, lane_earnings, leads_to, turns_into,
+  Change, Lane, Locks, Mill, Transfer, earnings, is_within_limits, keeps_locks, lane_earnings,
+  leads_to, turns_into,
 }
 import ./product { Blend }
 
@@ -118,39 +120,45 @@ proof fn two_lanes_decide(before: Mill, after: Mill, from: Int, to: Int) {
   )
 }
 
-pub spec fn is_suggested(mill: Mill, found: Suggestion) -> Bool {
-  assess(mill, found.change) == found
+pub spec fn is_suggested(mill: Mill, locks: Locks, found: Suggestion) -> Bool {
+  assess(mill, found.change) == found and not found.change.turns_any(locks)
 }
 
-// A list covers a change if it has it, or the change was found not to be worth suggesting.
-spec fn covers(found: [Suggestion], mill: Mill, change: Change) -> Bool {
+// A list covers a change if it has it, or the change was found not to be worth suggesting, or it
+// turns a locked spout.
+spec fn covers(found: [Suggestion], mill: Mill, locks: Locks, change: Change) -> Bool {
   assess(mill, change) returns _
-    and if assess(mill, change) is some(suggestion) { found.has(suggestion) }
+    and if assess(mill, change) is some(suggestion) {
+      found.has(suggestion) or change.turns_any(locks)
+    }
 }
 
 // The best comes first. Of equals, a move comes before a swap, since it turns one spout.
-pub fn suggestions(mill: Mill) -> List<Suggestion> {
-  claim every found in result { is_suggested(mill, found) }
+pub fn suggestions(mill: Mill, locks: Locks) -> List<Suggestion> {
+  claim every found in result { is_suggested(mill, locks, found) }
   claim every stream in 0..mill.streams.size {
-    every to in 0..mill.products.size { covers(result, mill, :move(stream, to)) }
+    every to in 0..mill.products.size { covers(result, mill, locks, :move(stream, to)) }
   }
 
   claim every first in 0..mill.streams.size {
-    every second in first + 1..mill.streams.size { covers(result, mill, :swap(first, second)) }
+    every second in first + 1..mill.streams.size {
+      covers(result, mill, locks, :swap(first, second))
+    }
   }
 
   claim every at in 1..result.size { result[at - 1].gain >= result[at].gain }
 
-  var found = moves(mill) + swaps(mill)
+  var found = moves(mill, locks) + swaps(mill, locks)
   found.sort_by(suggestion => -suggestion.gain)
   found
 }
 
 // Whatever improvement the miller could make by hand, some suggestion gives that arrangement.
-pub proof fn nothing_is_missed(before: Mill, change: Change, after: Mill) {
+pub proof fn nothing_is_missed(before: Mill, locks: Locks, change: Change, after: Mill) {
   require before.allows(change) and turns_into(before, change, after)
   require leads_to(before, change, after) and is_improvement(before, after)
-  claim any found in suggestions(before) { turns_into(before, found.change, after) }
+  require keeps_locks(before, locks, after)
+  claim any found in suggestions(before, locks) { turns_into(before, found.change, after) }
 
   // The search tries each pair of streams in only one order.
   spec tried: Change = match change {
@@ -160,35 +168,39 @@ pub proof fn nothing_is_missed(before: Mill, change: Change, after: Mill) {
 
   assessment_is_right(before, tried, after)
   prove turns_into(before, tried, after)
-  prove if suggestions(before) returns found { covers(found, before, tried) }
+  prove if suggestions(before, locks) returns found { covers(found, before, locks, tried) }
 }
 
-fn moves(mill: Mill) -> List<Suggestion> {
-  claim every found in result { is_suggested(mill, found) }
+fn moves(mill: Mill, locks: Locks) -> List<Suggestion> {
+  claim every found in result { is_suggested(mill, locks, found) }
   claim every stream in 0..mill.streams.size {
-    every to in 0..mill.products.size { covers(result, mill, :move(stream, to)) }
+    every to in 0..mill.products.size { covers(result, mill, locks, :move(stream, to)) }
   }
 
   var found = List<Suggestion>()
   for stream in 0..mill.streams.size {
     for to in 0..mill.products.size {
-      if assess(mill, :move(stream, to)) is some(suggestion) { found.push(suggestion) }
+      suggestion = assess(mill, :move(stream, to)) else continue
+      if not suggestion.change.turns_any(locks) { found.push(suggestion) }
     }
   }
 
   found
 }
 
-fn swaps(mill: Mill) -> List<Suggestion> {
-  claim every found in result { is_suggested(mill, found) }
+fn swaps(mill: Mill, locks: Locks) -> List<Suggestion> {
+  claim every found in result { is_suggested(mill, locks, found) }
   claim every first in 0..mill.streams.size {
-    every second in first + 1..mill.streams.size { covers(result, mill, :swap(first, second)) }
+    every second in first + 1..mill.streams.size {
+      covers(result, mill, locks, :swap(first, second))
+    }
   }
 
   var found = List<Suggestion>()
   for first in 0..mill.streams.size {
     for second in first + 1..mill.streams.size {
-      if assess(mill, :swap(first, second)) is some(suggestion) { found.push(suggestion) }
+      suggestion = assess(mill, :swap(first, second)) else continue
+      if not suggestion.change.turns_any(locks) { found.push(suggestion) }
     }
   }
 

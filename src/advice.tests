@@ -1,15 +1,16 @@
-import ./examples { Sketch, brown, feed, mill_with, small_mill, stream, white, worth }
+import ./examples { Sketch, Step, brown, feed, mill_with, small_mill, stream, white, worth }
 import ./mill { Stream }
 
 test "it suggests the one move that pays and keeps both grades" {
   // This leaves Brown exactly on its order. B2 would spoil White, and Bran can't leave the feed.
-  expect suggestions(small_mill()) == [Suggestion { change: :move(1, white), gain: worth(300) }]
+  expect suggestions(small_mill(), Set())
+    == [Suggestion { change: :move(1, white), gain: worth(300) }]
 }
 
 test "it won't leave a passing grade short, however much that would pay" {
   mill = mill_with([stream("C1", 1000, 11, 0.4, white), stream("B1", 600, 12, 0.4, brown)])
   expect mill.after(:move(1, white)).day_value() > mill.day_value()
-  expect suggestions(mill).is_empty()
+  expect suggestions(mill, Set()).is_empty()
 }
 
 test "it won't spoil one grade to rescue a dearer one" {
@@ -19,17 +20,17 @@ test "it won't spoil one grade to rescue a dearer one" {
     Stream { ..stream("B2", 500, 14, 0.9, brown), reach: [brown] },
   ])
   expect mill.after(:move(1, brown)).day_value() > mill.day_value()
-  expect not suggestions(mill).any(found => found.change == :move(1, brown))
+  expect not suggestions(mill, Set()).any(found => found.change == :move(1, brown))
 }
 
 test "it finds a swap where neither move alone is safe" {
   mill = mill_with([stream("C1", 1000, 12, 0.4, white), stream("B1", 1200, 12, 0.5, brown)])
-  expect suggestions(mill) == [Suggestion { change: :swap(0, 1), gain: worth(200) }]
+  expect suggestions(mill, Set()) == [Suggestion { change: :swap(0, 1), gain: worth(200) }]
 }
 
 test "a move comes before a swap that gains as much" {
   mill = mill_with([stream("Idle", 0, 11, 0.4, white), stream("C1", 100, 11, 0.4, feed)])
-  expect suggestions(mill).map(found => found.change) == [:move(1, white), :swap(0, 1)]
+  expect suggestions(mill, Set()).map(found => found.change) == [:move(1, white), :swap(0, 1)]
 }
 
 // A slow model, written from the spec. It blends every lane again for each arrangement.
@@ -55,10 +56,11 @@ fn judge(mill: Mill, lanes: [Lane], lane: Lane) -> Judged {
   Judged { is_within, kilograms, value: worth(kilograms * cents / 100) / 1000 }
 }
 
-fn model_gain(mill: Mill, now: [Lane], then: [Lane]) -> i128? {
+fn model_gain(mill: Mill, locks: Locks, now: [Lane], then: [Lane]) -> i128? {
   var gain: i128 = 0
   for at, each_stream in mill.streams {
     if not each_stream.reach.has(then[at]) { return none }
+    if locks.has(at) and then[at] != now[at] { return none }
   }
 
   for lane, grade in mill.products {
@@ -71,15 +73,19 @@ fn model_gain(mill: Mill, now: [Lane], then: [Lane]) -> i128? {
   if gain > 0 { gain } else { none }
 }
 
-test "the suggestions are just those that trying everything finds" (sketch: Sketch) {
+test "the suggestions are just those that trying everything finds" (
+  sketch: Sketch,
+  locked: [Step; 2],
+) {
   mill = sketch.mill()
+  locks = Set.of(locked.first_items(each(0, 2)).map(at => Size(at)))
   now = mill.streams.map(each_stream => each_stream.lane)
   var expected = List<Suggestion>()
   for at in 0..now.size {
     for to in 0..mill.products.size {
       var then = copy now
       then[at] = to
-      if model_gain(mill, now, then) is some(gain) {
+      if model_gain(mill, locks, now, then) is some(gain) {
         expected.push(Suggestion { change: :move(at, to), gain })
       }
     }
@@ -89,11 +95,11 @@ test "the suggestions are just those that trying everything finds" (sketch: Sket
     for second in first + 1..now.size {
       var then = copy now
       then.swap(first, second)
-      if model_gain(mill, now, then) is some(gain) {
+      if model_gain(mill, locks, now, then) is some(gain) {
         expected.push(Suggestion { change: :swap(first, second), gain })
       }
     }
   }
 
-  expect suggestions(mill) == expected.sorted_by(found => -found.gain)
+  expect suggestions(mill, locks) == expected.sorted_by(found => -found.gain)
 }

@@ -3,11 +3,11 @@
 import ./advice { Suggestion }
 import ./earlier { Earlier }
 import ./history { History }
-import ./mill { Change, Lane, Mill, Settings, earnings, has_same_figures, turns_into }
+import ./mill {
+  Change, Lane, Locks, Mill, Settings, earnings, has_same_figures, keeps_locks, turns_into,
+}
 import ./sheet { Sheet, SheetFile }
-
-pub const nothing_to_suggest =
-  "No single move or swap raises the day's value without harming a grade."
+import ./wording
 
 pub const old_sheet = "The sheet in spouts.txt is out of date."
 
@@ -35,6 +35,7 @@ pub type App {
   // The settings that need no sheet if there isn't one, or none after a print that failed.
   printed: Settings?,
   was_print_refused: Bool = false,
+  pub readonly locks: Locks,
   // It's frozen because the state is copied at every key, and a large mill has many.
   pub readonly suggestions: Frozen<List<Suggestion>>,
   pub readonly mode: Mode = :browsing,
@@ -46,15 +47,23 @@ pub type App {
   pub notice: Text = "",
 }
   // What's suggested was worked out for the arrangement as it is now.
-  claim every found in @suggestions.value { advice.is_suggested(@mill, found) }
+  claim every found in @suggestions.value { advice.is_suggested(@mill, @locks, found) }
 
   // It's all that the search finds, in the search's order.
-  claim @suggestions.value == advice.suggestions(@mill)
+  claim @suggestions.value == advice.suggestions(@mill, @locks)
 
   // A held stream is over a lane that it reaches, and over a stream only if they can swap.
   claim @lane < @mill.products.size
   claim if @mode is :holding(hold) { can_hold(@mill, hold, @lane) }
   claim if @mode is :advising(chosen) { chosen < @suggestions.value.size }
+
+  // A locked spout is never in the miller's hand, and only the tables can set it to another lane.
+  claim if @mode is :holding(hold) {
+    not @locks.has(hold.stream) and if hold.partner is some(partner) { not @locks.has(partner) }
+  }
+
+  claim every method except [reload] { keeps_locks(old @mill, old @locks, @mill) }
+  claim every method except [toggle_lock, reload] { identical(@locks, old @locks) }
 
   // The miller can only turn spouts, and never changes a figure.
   claim has_same_figures(@mill, @saved)
@@ -62,7 +71,7 @@ pub type App {
   // Every change can be undone.
   claim @history.ends_at(@mill)
 
-  // Looking, previewing, saving and printing leave the arrangement and its history alone.
+  // Looking, previewing, locking, saving and printing leave the arrangement and its history alone.
   claim every method except [accept, undo, reload] {
     @mill == old @mill and @history.earlier == old @history.earlier
   }
@@ -88,11 +97,16 @@ spec fn can_hold(mill: Mill, hold: Hold, lane: Lane) -> Bool {
     }
 }
 
-pub fn App.new(take mill: Mill, take sheet_file: SheetFile = :missing) -> App {
+pub fn App.new(
+  take mill: Mill,
+  take sheet_file: SheetFile = :missing,
+  take locks: Locks = Set(),
+) -> App {
   claim result.mill == old mill and result.saved == old mill and result.history.earlier.is_empty()
 
   var state = App {
-    suggestions: Frozen.of(advice.suggestions(mill)),
+    suggestions: Frozen.of(advice.suggestions(mill, locks)),
+    locks,
     saved: mill,
     earlier: Earlier.new(mill.settings(), sheet_file.settings()),
     sheet_file,
@@ -156,12 +170,20 @@ pub fn App.can_visit(self, lane: Lane) -> Bool {
   if @mode is :holding(hold) { @mill.streams[hold.stream].reach.has(lane) } else { true }
 }
 
-// `step` is -1 for up or 1 for down. A held stream goes through those that it can swap with.
+// `step` is -1 for up or 1 for down. A held stream goes through those that it can swap with,
+// and passes over any that are locked.
 pub fn App.step_down(edit self, step: Int) {
   streams = @mill.streams_in(@lane)
   if @mode is :holding(hold) {
     partners = streams.filter(other => @mill.allows(:swap(hold.stream, other)))
-    row = (partners.find_where(other => hold.partner == other) else -1) + step
+    var row = (partners.find_where(other => hold.partner == other) else -1) + step
+    var passed = List<Size>()
+    while partners.get(row) is some(other) and @locks.has(other) {
+      passed.push(other)
+      row += step
+    }
+
+    if not passed.is_empty() { @notice.add("Can't swap: {wording.locked(@mill, passed)}") }
     if row < partners.size {
       @mode = :holding(Hold { ..hold, partner: partners.get(row) })
     }
@@ -173,6 +195,10 @@ pub fn App.step_down(edit self, step: Int) {
 
 pub fn App.pick_up(edit self) {
   at = @selected() else return @notice.add("This lane has no stream to pick up.")
+  if @locks.has(at) {
+    return @notice.add("Can't pick it up: {wording.locked(@mill, [at])}")
+  }
+
   stream = @mill.streams[at]
   if stream.reach.size == 1 {
     return @notice.add("The spout of {stream.name} reaches no other lane.")
@@ -181,9 +207,22 @@ pub fn App.pick_up(edit self) {
   @mode = :holding(Hold { stream: at })
 }
 
+// Locks the stream under the cursor, or unlocks it.
+pub fn App.toggle_lock(edit self) {
+  at = @selected() else return @notice.add("This lane has no stream to lock.")
+  @mode = :browsing
+  if @locks.has(at) { _ = @locks.swap_remove(at) } else { @locks.add(at) }
+  @suggestions = Frozen.of(advice.suggestions(@mill, @locks))
+}
+
+pub fn App.nothing_to_suggest(self) -> Text {
+  "No single move or swap raises the day's value without harming a grade"
+    + if @locks.is_empty() { "." } else { " or turning a locked spout." }
+}
+
 // Previews the suggestion at this position, with the cursor's lane as the one that it fills.
 pub fn App.consider(edit self, chosen: Size) {
-  found = @suggestions.value.get(chosen) else return @notice.add(nothing_to_suggest)
+  found = @suggestions.value.get(chosen) else return @notice.add(@nothing_to_suggest())
   @lane = @mill.transfer(found.change).to
   @mode = :advising(chosen)
 }
@@ -202,7 +241,7 @@ pub fn App.accept(edit self) {
   spec before = @mill
   @mode = :browsing
   @history.make(edit @mill, change)
-  @suggestions = Frozen.of(advice.suggestions(@mill))
+  @suggestions = Frozen.of(advice.suggestions(@mill, @locks))
   @point_at(change.stream())
   proof advice.assessment_is_right(before, change, @mill)
 }
@@ -212,16 +251,23 @@ pub fn App.cancel(edit self) {
 }
 
 pub fn App.undo(edit self) {
-  // It gives back the arrangement before the latest change that hasn't been undone.
-  claim if (old @history.earlier).is_empty() {
-    @mill == old @mill and @history.earlier.is_empty()
-  } else {
+  // It gives back the arrangement before the latest change that hasn't been undone, unless
+  // that would turn a locked spout.
+  claim if (old @history.earlier).last() is some(before)
+      and keeps_locks(old @mill, old @locks, before) {
     @history.earlier + [@mill] == old @history.earlier
+  } else {
+    @mill == old @mill and @history.earlier == old @history.earlier
+  }
+
+  in_the_way = @history.locked_in_undo(@mill, @locks)
+  if not in_the_way.is_empty() {
+    return @notice.add("Can't undo: {wording.locked(@mill, in_the_way)}")
   }
 
   stream = @history.undo(edit @mill) else return @notice.add("There's nothing to undo.")
   @mode = :browsing
-  @suggestions = Frozen.of(advice.suggestions(@mill))
+  @suggestions = Frozen.of(advice.suggestions(@mill, @locks))
   @point_at(stream)
 }
 
@@ -296,7 +342,8 @@ pub fn App.read(edit self, title: Str, page: Str) { @mode = :reading(title, page
 
 pub fn App.ask_to_leave(edit self) { @mode = :leaving }
 
-// Starts again from newer tables. Each unsaved move is made again by name, where it still can be.
+// Starts again from newer tables. Each unsaved move is made again by name, where it still can be,
+// and each lock stays with its stream's name.
 pub fn App.reload(edit self, take fresh: Mill, take sheet_file: SheetFile) {
   // Undoing all of those moves gives what the tables have.
   claim (@history.earlier.first() else @mill) == old fresh and @saved == old fresh
@@ -320,7 +367,7 @@ pub fn App.reload(edit self, take fresh: Mill, take sheet_file: SheetFile) {
   earlier.add_sheet(sheet_file.settings())
 
   self = App {
-    ..App.new(mill, sheet_file),
+    ..App.new(mill, sheet_file, fresh.locks_named_in(@mill, @locks)),
     saved: fresh,
     earlier,
     printed: @printed,

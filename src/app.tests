@@ -99,6 +99,24 @@ test "reloading keeps or reports each unsaved move, and takes all else from the 
   }
 }
 
+fn locked_names(state: App) -> List<Text> { state.locks.map(at => state.mill.streams[at].name) }
+
+test "a reload keeps locks by name, and still takes a locked spout's lane from the table" {
+  var state = App.new(small_mill())
+  for stream in [1, 2] {
+    state.point_at(stream)
+    state.toggle_lock()
+  }
+
+  edited = small_streams
+    .replace("C1,", "C0,100,11,0.4,White,White\nC1,")
+    .replace("B1,300,13,0.6,White|Brown|Feed,Brown", "b1,300,13,0.6,White|Brown|Feed,Feed")
+    .replace("B2", "B9")
+  state.reload(tables.read_mill(small_grades, edited, 10), :missing)
+  expect locked_names(state) == ["b1"] and state.mill.streams[2].lane == examples.feed
+  expect state.suggestions.value.all(found => found.change.stream() != 2)
+}
+
 fn turns_on_the_sheet(state: App) -> List<Text> {
   lines =
     sheet.settings(state.mill, state.earlier, "").lines().map(line => line.words().list().join(" "))

@@ -122,10 +122,12 @@ fn columns_of(flow: Str, protein: Str, ash: Str, is_wide: Bool) -> Text {
   if is_wide { " {flow} {protein.pad_start(6)} {ash.pad_start(6)}" } else { " {flow}" }
 }
 
-fn stream_row(stream: Stream, is_wide: Bool, style: Style) {
+// A narrow lane has no room for both a lock and the flow, which is also shown below the lanes.
+fn stream_row(stream: Stream, is_locked: Bool, is_wide: Bool, style: Style) {
   protein = figures.percent(stream.protein, figures.protein_places)
   ash = figures.percent(stream.ash, figures.ash_places)
-  pair(stream.name, columns_of(figures.flow(stream.flow), protein, ash, is_wide), style)
+  flow: Text = if is_locked { "locked" } else { figures.flow(stream.flow) }
+  pair(stream.name, columns_of(flow, protein, ash, is_wide), style)
 }
 
 // A held stream is also shown at the top of the lane that it would go to.
@@ -141,7 +143,8 @@ fn rows_of(state: App, lane: Lane) -> List<Size> {
 fn row_style(state: App, lane: Lane, at: Size, is_cursor: Bool) -> Style {
   :holding(hold) = state.mode else return Style { reverse: is_cursor }
   if at != hold.stream {
-    return Style { reverse: is_cursor, dim: not state.mill.allows(:swap(hold.stream, at)) }
+    can_swap = state.mill.allows(:swap(hold.stream, at)) and not state.locks.has(at)
+    return Style { reverse: is_cursor, dim: not can_swap }
   }
 
   if lane == state.lane {
@@ -165,7 +168,8 @@ fn streams(state: App, lane: Lane, is_wide: Bool) {
     first = window_start(members.size, room, members.find_where(at => cursor == at) else 0)
     visible = members[first..].first_items(room)
     for at in visible {
-      stream_row(state.mill.streams[at], is_wide, row_style(state, lane, at, cursor == at))
+      style = row_style(state, lane, at, cursor == at)
+      stream_row(state.mill.streams[at], state.locks.has(at), is_wide, style)
     }
 
     below = members.size - first - visible.size

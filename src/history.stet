@@ -1,5 +1,5 @@
 // The miller's changes, kept so that they can be undone.
-import ./mill { Change, Lane, Mill, has_lanes, has_same_figures }
+import ./mill { Change, Lane, Locks, Mill, has_lanes, has_same_figures, keeps_locks }
 
 // Each stream's lane before a change, and the stream that the cursor goes to once it's undone.
 data Step { lanes: List<Lane>, stream: Size }
@@ -39,6 +39,20 @@ fn History.remember(edit self, mill: Mill, stream: Size) {
 
   @earlier = proof_only(@earlier + [mill])
   @steps.push(Frozen.of(Step { lanes: mill.lanes(), stream }))
+}
+
+// The locked streams that `undo` would turn.
+pub fn History.locked_in_undo(self, mill: Mill, locks: Locks) -> List<Size> {
+  proved require @ends_at(mill)
+  claim result.is_empty() == if @earlier.last() is some(before) { keeps_locks(mill, locks, before) }
+
+  step = @steps.last() else return []
+  var found = List<Size>()
+  for at, stream in mill.streams {
+    if locks.has(at) and stream.lane != step.value.lanes[at] { found.push(at) }
+  }
+
+  found
 }
 
 // Returns a stream that it turned, or none if there's nothing to undo.

@@ -723,3 +723,31 @@ test "a sheet from another copy of the program counts, and a reload notices it" 
     expect marks_on(sheet_text()) == ["B1 300 Brown <- TURN from White"]
   })
 }
+
+// Grader 1 is the fourth stream in Bakers.
+const lock_grader_1 = "ljjjx"
+
+test "a locked spout isn't suggested or picked up, and q has nothing to ask" with scenarios {
+  at_the_sample_mill(() => {
+    running = open_screen(hours: 24)
+    press(running, lock_grader_1, "Grader 1 locked")
+    press(running, "s", "Suggestion 1 of 10")
+    expect screen(running).contains("Move Duster from Feed to Clears")
+    expect screen(running).contains("Would be 120,362.40 (+468.00)")
+    press(running, "\x1bhh ", "Can't pick it up: Grader 1 is locked.")
+    leave(running, "q")
+  })
+}
+
+test "a lock stops u, lasts through a reload, and ends with the run" with scenarios {
+  at_the_sample_mill(() => {
+    running = open_screen(hours: 24)
+    press(running, "s\rxu", "Can't undo: Grader 1 is locked.")
+    press(running, "r", "Reloaded the tables.")
+    expect screen(running).contains("\nGrader 1 locked")
+    press(running, "u", "Can't undo: Grader 1 is locked.")
+    press(running, "xu", "Day's value 119,894.40")
+    leave(running, "xq")
+    expect not screen(open_screen(hours: 24)).contains("locked")
+  })
+}

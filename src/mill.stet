@@ -27,6 +27,16 @@ pub fn Change.stream(self) -> Size {
   }
 }
 
+// The streams whose spouts mustn't be turned.
+pub type Locks = Set<Size>
+
+pub fn Change.turns_any(self, locks: Locks) -> Bool {
+  match self {
+    :move(stream, _) => locks.has(stream)
+    :swap(first, second) => locks.has(first) or locks.has(second)
+  }
+}
+
 // `blends` has the running totals of each lane.
 pub type Mill {
   pub readonly products: List<Product>,
@@ -197,6 +207,17 @@ pub fn Mill.route_named(self, stream_name: Str, product_name: Str) -> (Size, Lan
   if @streams[stream].reach.has(lane) { (stream, lane) } else { none }
 }
 
+// This mill's streams that have the names, in any case, of those that are locked in another.
+pub fn Mill.locks_named_in(self, other: Mill, locks: Locks) -> Locks {
+  names = Set.of(locks.map(at => name_key(other.streams[at].name)))
+  var found = Set<Size>()
+  for at, stream in @streams {
+    if names.has(name_key(stream.name)) { found.add(at) }
+  }
+
+  found
+}
+
 // A change touches two lanes. `net` is the flour that one loses and the other gains, which for a
 // swap is the difference of two streams.
 pub data Transfer { from: Lane, to: Lane, net: Blend }
@@ -257,6 +278,12 @@ pub spec fn has_same_figures(mill: Mill, other: Mill) -> Bool {
 pub spec fn turns_into(before: Mill, change: Change, after: Mill) -> Bool {
   has_same_figures(after, before)
     and every at, stream in after.streams { stream.lane == lane_after(before.streams, change, at) }
+}
+
+pub spec fn keeps_locks(before: Mill, locks: Locks, after: Mill) -> Bool {
+  after.streams.size == before.streams.size and every at, stream in after.streams {
+    if locks.has(at) { stream.lane == before.streams[at].lane }
+  }
 }
 
 // The totals follow from the streams, so they keep no trace of how an arrangement was reached.

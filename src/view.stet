@@ -16,6 +16,7 @@ const help = """
             and ↓ chooses a stream there to swap it with. The figures
             show what would happen. Enter accepts, and Esc puts it back.
   s         List the moves and swaps that pay and harm no grade.
+  x         Lock or unlock a stream, so that nothing turns its spout.
   u         Undo the last change.
   p         Print the spout settings to spouts.txt.
   w         Save the lanes in streams.csv.
@@ -76,7 +77,13 @@ fn title(state: App, preview: Mill) {
 }
 
 fn message(state: App, preview: Mill) {
-  if not state.notice.is_empty() { return ui.text(state.notice, style: board.caution) }
+  if not state.notice.is_empty() {
+    ui.text(state.notice, style: board.caution)
+
+    // What Enter would do is never hidden.
+    if state.pending() is none { return }
+  }
+
   if state.pending() is some(change) {
     ui.styled_text([
       Run { text: "{wording.change(state.mill, change)}  " },
@@ -90,7 +97,7 @@ fn message(state: App, preview: Mill) {
       style: board.good,
     )
   } else {
-    ui.label(app.nothing_to_suggest, style: board.muted)
+    ui.text(state.nothing_to_suggest(), style: board.muted)
   }
 }
 
@@ -124,6 +131,7 @@ fn browsing_keys(edit state: App, perform: fn(edit App, Request)) {
   arrow_keys(edit state)
   if ui.is_pressed(:char(' '), help: "pick up") or ui.is_pressed(:enter) { state.pick_up() }
   if ui.is_pressed(:char('s'), help: "suggest") { state.consider(0) }
+  if ui.is_pressed(:char('x')) { state.toggle_lock() }
   if ui.is_pressed(:char('u'), help: "undo") { state.undo() }
   if ui.is_pressed(:char('p'), help: "print") { perform(edit state, :print) }
   if ui.is_pressed(:char('w'), help: "save") { perform(edit state, :save) }

@@ -135,6 +135,50 @@ test "suggestions are previewed in turn, and Enter accepts the one that's chosen
   expect mill_after("sj{escape}", mill) == mill
 }
 
+test "x locks and unlocks a stream, and its lane says so" {
+  expect screen_after("lx").contains("│B1 locked│") and screen_after("lx").contains("B1: 300 kg/h")
+  expect screen_after("lxx") == screen_after("l")
+  expect screen_of(mill_with([]), "x").contains("This lane has no stream to lock.")
+}
+
+test "a lock isn't a change to undo or save" {
+  expect not screen_after("x").contains("unsaved")
+  expect screen_after("xu").contains("There's nothing to undo.")
+  expect screen_after("xu").contains("C1 locked")
+}
+
+test "a locked stream isn't suggested, and can't be picked up" {
+  expect screen_after("lx").replace("\n", " ").contains("a grade or turning a locked spout.")
+  expect screen_after("lx ").contains("Can't pick it up: B1 is locked.")
+  expect mill_after("lx{each(" h", "s")}\r") == small_mill()
+}
+
+test "choosing a stream to swap with passes over the locked ones, and names them" {
+  screen = screen_after("lxh lj")
+  expect screen.contains("Can't swap: B1 is locked.\nSwap C1 (White) with B2 (Brown)")
+  expect mill_after("lxh ljk\r") == small_mill().after(:move(0, brown))
+  expect screen_after("lxjxh lj").contains("Can't swap: B1, B2 are locked.\nMove C1")
+  expect mill_after("ljxh ljj\r") == small_mill().after(:swap(0, 1))
+}
+
+test "u is refused just while it would turn a locked spout" {
+  swapped = small_mill().after(:swap(0, 1))
+  expect screen_after(" lj\rxu").contains("Can't undo: C1 is locked.")
+  expect screen_after(" lj\rxhxu").contains("Can't undo: C1, B1 are locked.")
+  expect mill_after(" lj\r{each("x", "hx")}uu") == swapped
+  expect mill_after(" lj\r{each("xux", "jx")}u") == small_mill()
+}
+
+test "no keys turn a locked spout" (sketch: Sketch, choices: [u8; 40]) {
+  var state = App.new(sketch.mill())
+  keys: List<Text> = ["h", "j", "l", "x", " l", " hj", " lj", "\r", "s\r", "u", escape]
+  for choice in choices {
+    (before, locks) = (state.mill.lanes(), state.locks)
+    _ = frame_after(edit state, keys[choice % keys.size])
+    expect locks.all(at => state.mill.streams[at].lane == before[at])
+  }
+}
+
 test "the keys and the help fit a standard screen, and no key acts behind the help" {
   expect screen_after("")
     .contains("space pick up s suggest u undo p print w save r reload ? help q quit")

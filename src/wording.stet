@@ -10,6 +10,12 @@ pub fn stream(mill: Mill, at: Size) -> Text {
   "{spout.name}: {figures.flow(spout.flow)} kg/h, protein {protein}, ash {ash} → {reach}"
 }
 
+// Why these streams can't be turned.
+pub fn locked(mill: Mill, streams: [Size]) -> Text {
+  names = streams.map(at => mill.streams[at].name).join(", ")
+  "{names} {if streams.size == 1 { "is" } else { "are" }} locked."
+}
+
 fn lane_of(mill: Mill, at: Size) -> Str { mill.products[mill.streams[at].lane].name }
 
 pub fn change(mill: Mill, proposed: Change) -> Text {
