@@ -1,4 +1,5 @@
 // Mills that several modules' tests share.
+import random
 import ./mill { Change, Lane, Mill, Stream }
 import ./product { Limits, Product }
 import ./units { Flow, Hundredths, Percent, TenThousandths, Thousandths }
@@ -85,6 +86,49 @@ pub fn Sketch.mill(self, grade_names: [Str; 3] = ["G0", "G1", "G2"]) -> Mill {
     })
   }
 
+  built
+}
+
+// Each grade's limits and order lie near what its streams make, so some pass and some just fail.
+pub fn random_mill(seed: Int, streams: Size, grades: Size, most_reach: Size) -> Mill {
+  var rng = random.new(seed)
+  all_lanes = List.filled_by(grades + 1, lane => Lane(lane))
+  drawn = List.filled_by(streams, at => {
+    reach = rng.sample(all_lanes, rng.between(2, most_reach))
+    Stream {
+      name: "S{at}",
+      flow: Thousandths.units(50_000 * rng.between(1, 12)),
+      protein: percent(rng.between(900, 1500)),
+      ash: percent(rng.between(35, 100)),
+      reach: reach.sorted(),
+      lane: reach[0],
+    }
+  })
+
+  products = List.filled_by(grades, lane => {
+    members = drawn.filter(each_stream => each_stream.lane == lane)
+    grams = members.sum(member => member.flow.units)
+    (protein, ash) = if grams == 0 {
+      (1200, 70)
+    } else {
+      (
+        members.sum(member => member.flow.units * member.protein.units) / grams / 100,
+        members.sum(member => member.flow.units * member.ash.units) / grams / 100,
+      )
+    }
+
+    (low_protein, high_ash) = (protein - rng.between(-20, 100), ash + rng.between(-3, 12))
+    Product {
+      name: "G{lane}",
+      price: Hundredths.units(5000 * rng.between(3, 12)),
+      protein: Limits { low: percent(low_protein), high: percent(low_protein + 150) },
+      ash: Limits { low: percent(high_ash - 25), high: percent(high_ash) },
+      order: Thousandths.units(grams * rng.between(0, 14) / 1000),
+    }
+  })
+
+  var built = Mill.new(products, "Feed", 200, 10)
+  for each_stream in drawn { built.add_stream(each_stream) }
   built
 }
 

@@ -1,0 +1,196 @@
+// Looks for the best arrangement of a mill, by branch and bound. It starts from the accepted
+// arrangement, and tries each further turn unless nothing that follows from it could be the best.
+import ./mill { Lane, Locks, Mill }
+import ./product { Blend, Product }
+import ./units { Hours }
+
+// Flour in a lane: a day's centigrams, and how far it's inside each of the grade's four limits,
+// weighted by flow. Unlike averages, these add up, so each stream's part in them stands alone.
+data Load { weight: i128 = 0, margins: [i128; 4] = [0; 4] }
+
+fn Load.of(blend: Blend, grade: Product, hours: Hours) -> Load {
+  Load {
+    weight: blend.day_weight(hours),
+    margins: [
+      blend.protein - blend.flow * grade.protein.low.units,
+      blend.flow * grade.protein.high.units - blend.protein,
+      blend.ash - blend.flow * grade.ash.low.units,
+      blend.flow * grade.ash.high.units - blend.ash,
+    ],
+  }
+}
+
+fn Load.is_within_limits(self) -> Bool { @margins.all(margin => margin >= 0) }
+
+// Adds another load, with each of its figures put through `part`.
+inline fn Load.add(edit self, other: Load, part: fn(i128) -> i128) {
+  @weight += part(other.weight)
+  for at in 0..4 { @margins[at] += part(other.margins[at]) }
+}
+
+// Returns whether a lane whose margins can be at most these could take this stream and pass.
+fn Load.has_room_for(self, stream: Load) -> Bool {
+  for at in 0..4 {
+    if @margins[at] + stream.margins[at] < 0 { return false }
+  }
+
+  true
+}
+
+// What a lane is judged by. `protected` is the centigrams of its order that it has to go on filling
+// within its limits, or none if it's outside them in the accepted arrangement.
+data Goal { price: i128, ordered: i128, protected: i128? }
+
+// The centigrams of its order that a lane leaves unfilled, or none if its grade is harmed.
+fn Goal.unfilled(self, weight: i128, is_within_limits: Bool) -> i128? {
+  if @protected is some(least) and (weight < least or not is_within_limits) { return none }
+  if is_within_limits { max(@ordered - weight, 0) } else { @ordered }
+}
+
+// A lane that a spout can be set to, and what its stream adds there.
+data Route { lane: Lane, load: Load }
+
+// Its first route is its home, where it is in the accepted arrangement.
+data Spout { stream: Size, routes: List<Route> }
+
+fn Spout.home(self) -> read Route { @routes[0] }
+fn Spout.others(self) -> [Route] { @routes[1..] }
+
+// The spouts that are worth turning. The largest come first, since they rule out the most.
+fn free_spouts(mill: Mill, locks: Locks) -> List<Spout> {
+  var spouts = List<Spout>()
+  for at, stream in mill.streams {
+    // Turning a spout with no flow would only add a turn.
+    if locks.has(at) or stream.flow == 0 or stream.reach.size == 1 { continue }
+    others = stream.reach.filter(lane => lane != stream.lane).map(lane => route(mill, at, lane))
+    spouts.push(Spout { stream: at, routes: [route(mill, at, stream.lane)] + others })
+  }
+
+  spouts.sorted_by(spout => -spout.home().load.weight)
+}
+
+fn route(mill: Mill, stream: Size, lane: Lane) -> Route {
+  Route { lane, load: Load.of(mill.streams[stream].blend(), mill.products[lane], mill.hours) }
+}
+
+// The centigrams unfilled, minus the day's value, and the spouts turned. The lowest is the best.
+type Rank = (i128, i128, Int)
+
+type Search {
+  goals: List<Goal>,
+  feed_price: i128,
+  most_turns: Int,
+  // The arrangement that's being tried: each stream's lane, and each lane's load.
+  lanes: List<Lane>,
+  loads: List<Load>,
+  turns: Int = 0,
+  best: List<Lane>,
+  best_rank: Rank? = none,
+}
+
+fn Search.new(mill: Mill, most_turns: Int) -> Search {
+  var goals = List<Goal>(), loads = List<Load>()
+  for lane, grade in mill.products {
+    load = Load.of(mill.blends[lane], grade, mill.hours)
+    ordered = grade.ordered_weight()
+    protected: i128? = if load.is_within_limits() { min(load.weight, ordered) } else { none }
+    goals.push(Goal { price: grade.price.units, ordered, protected })
+    loads.push(load)
+  }
+
+  feed_price = goals[mill.feed()].price
+  Search { goals, feed_price, most_turns, lanes: mill.lanes(), loads, best: mill.lanes() }
+}
+
+fn Search.shift(edit self, stream: Size, from: Route, to: Route) {
+  @loads[from.lane].add(from.load, figure => -figure)
+  @loads[to.lane].add(to.load, figure => figure)
+  @lanes[stream] = to.lane
+}
+
+// Keeps the arrangement that's being tried, if it harms no grade and is the best so far.
+fn Search.consider(edit self) {
+  var unfilled: i128 = 0, value: i128 = 0
+  for lane, load in @loads {
+    is_within_limits = load.is_within_limits()
+    unfilled += @goals[lane].unfilled(load.weight, is_within_limits) else return
+    value += load.weight * if is_within_limits { @goals[lane].price } else { @feed_price }
+  }
+
+  rank: Rank = (unfilled, -value, @turns)
+  if @best_rank is some(best) and (best < rank or (best == rank and @best <= @lanes)) { return }
+  @best = @lanes
+  @best_rank = rank
+}
+
+// No harmless arrangement that comes from turning one or more of these spouts, which are at home,
+// ranks better than this. It's none if they're all known to do harm.
+fn Search.bound(self, open: [Spout]) -> Rank? {
+  // The highest that each figure could be, if every spout were set to suit that one alone.
+  var highest = copy @loads
+  for spout in open {
+    highest[spout.home().lane].add(spout.home().load, figure => max(-figure, 0))
+    for other in spout.others() {
+      highest[other.lane].add(other.load, figure => max(figure, 0))
+    }
+  }
+
+  // The most that each lane could pay. A grade that's cheaper than feed pays more if it's off spec.
+  var prices = List<i128>(), value: i128 = 0
+  for lane, goal in @goals {
+    off_spec = if goal.protected is none { @feed_price } else { 0 }
+    prices.push(if highest[lane].is_within_limits() { max(goal.price, off_spec) } else { off_spec })
+    value += @loads[lane].weight * prices[lane]
+  }
+
+  // Each stream goes where it's paid the most. In a lane that it would be sure to spoil, it fills
+  // no order and earns the price of feed, unless that lane is protected, when it can't go there.
+  for spout in open {
+    var most: i128? = none
+    for Route { lane, load } in spout.routes {
+      var price = prices[lane]
+      if not highest[lane].has_room_for(load) {
+        highest[lane].weight -= load.weight
+        if @goals[lane].protected is not none { continue }
+        price = @feed_price
+      }
+
+      most = max(most else price, price)
+    }
+
+    value += spout.home().load.weight * (try most - prices[spout.home().lane])
+  }
+
+  var unfilled: i128 = 0
+  for lane, load in highest {
+    unfilled += try @goals[lane].unfilled(load.weight, load.is_within_limits())
+  }
+
+  (unfilled, -value, @turns + 1)
+}
+
+// Tries each way to set these spouts, which are at home, and leaves them there. It comes to each
+// arrangement at most once, by turning its spouts in this list's order.
+fn Search.explore(edit self, open: [Spout]) {
+  @consider()
+  if @turns >= @most_turns { return }
+  for at, spout in open {
+    bound = @bound(open[at..]) else return
+    if @best_rank is some(best) and best < bound { return }
+    @turns += 1
+    for other in spout.others() {
+      @shift(spout.stream, spout.home(), other)
+      @explore(open[at + 1..])
+      @shift(spout.stream, other, spout.home())
+    }
+
+    @turns -= 1
+  }
+}
+
+// Returns each stream's lane in the best arrangement that turns at most this many spouts.
+pub fn best_lanes(mill: Mill, locks: Locks, most_turns: Int) -> List<Lane> {
+  var search = Search.new(mill, most_turns)
+  search.explore(free_spouts(mill, locks))
+  search.best
+}

@@ -1,0 +1,95 @@
+import ./examples { Sketch, Step, brown, mill_with, random_mill, stream, white }
+import ./mill { Stream }
+
+// A slow model, written from the ticket. It blends every lane again for each arrangement, of a mill
+// whose day has ten hours.
+data Judged { is_within: Bool, filled: Int, unfilled: Int, value: i128 }
+
+fn judge(mill: Mill, lanes: [Lane], lane: Lane) -> Judged {
+  var grams = 0, protein = 0, ash = 0
+  for at, each_stream in mill.streams {
+    if lanes[at] != lane { continue }
+    grams += each_stream.flow.units
+    protein += each_stream.flow.units * each_stream.protein.units
+    ash += each_stream.flow.units * each_stream.ash.units
+  }
+
+  grade = mill.products[lane]
+  is_within = grams == 0
+    or (grade.protein.low.units <= protein / grams
+      and protein.ceil_div(grams) <= grade.protein.high.units
+      and grade.ash.low.units <= ash / grams
+      and ash.ceil_div(grams) <= grade.ash.high.units)
+  ordered = grade.order.units * 1000
+  filled = if is_within { min(10 * grams, ordered) } else { 0 }
+  sold_as = if is_within { grade } else { mill.products[mill.products.size - 1] }
+  Judged { is_within, filled, unfilled: ordered - filled, value: i128(grams) * sold_as.price.units }
+}
+
+type Standing = (Int, i128, Int, List<Lane>)
+
+// The lowest is the best. It's none if a protected grade is harmed.
+fn standing(mill: Mill, lanes: List<Lane>) -> Standing? {
+  now = mill.lanes()
+  var unfilled = 0, value: i128 = 0, turns = 0
+  for lane in 0..mill.products.size {
+    (before, after) = (judge(mill, now, lane), judge(mill, lanes, lane))
+    if before.is_within and (not after.is_within or after.filled < before.filled) { return none }
+    unfilled += after.unfilled
+    value += after.value
+  }
+
+  for at, lane in lanes { turns += Int(lane != now[at]) }
+  (unfilled, -value, turns, lanes)
+}
+
+// The standing of every harmless arrangement that reach and locks allow, with the best first.
+fn standings(mill: Mill, locks: Locks) -> List<Standing> {
+  var all: List<List<Lane>> = [[]]
+  for at, each_stream in mill.streams {
+    choices: List<Lane> = if locks.has(at) { [each_stream.lane] } else { each_stream.reach }
+    all = all.flat_map(start => choices.map(lane => start + [lane]))
+  }
+
+  all.filter_map(lanes => standing(mill, lanes)).sorted()
+}
+
+fn best_within(ranked: [Standing], most_turns: Int) -> List<Lane> {
+  best = ranked.first_where(found => found.2 <= most_turns) else panic("staying put harms nothing")
+  best.3
+}
+
+test "the search finds the arrangement that trying them all does" (
+  sketch: Sketch,
+  locked: List<Step>,
+) {
+  mill = Sketch { ..sketch, streams: sketch.streams.first_items(6) }.mill()
+  locks = Set.of(locked.first_items(2).map(at => Size(at)))
+  ranked = standings(mill, locks)
+  for most_turns in 1..=6 {
+    expect best_lanes(mill, locks, most_turns) == best_within(ranked, most_turns)
+  }
+}
+
+test "it does so too where limits are tight, orders are short and grades are off spec" (seed: u32) {
+  mill = random_mill(seed, streams: 7, grades: 3, most_reach: 3)
+  ranked = standings(mill, Set())
+  for most_turns in 1..=7 {
+    expect best_lanes(mill, Set(), most_turns) == best_within(ranked, most_turns)
+  }
+}
+
+test "a plan is judged as it's finished, though each turn alone would do harm" {
+  mill = mill_with([
+    stream("C1", 1000, 12, 0.4, white),
+    stream("B1", 600, 13, 0.2, brown),
+    stream("B2", 600, 11, 0.8, brown),
+  ])
+  expect best_lanes(mill, Set(), 2) == mill.lanes()
+  expect best_lanes(mill, Set(), 3) == [brown, white, white]
+}
+
+test "of equal plans, it's the one with the earlier lane for the first stream that differs" {
+  twin = Stream { ..stream("A", 1000, 12, 0.4, each(white, brown)), reach: [white, brown] }
+  expect best_lanes(mill_with([twin, twin]), Set(), 2) == [white, brown]
+}
