@@ -54,9 +54,23 @@ spec fn keeps_grade(mill: Mill, lane: Int, blend: Blend) -> Bool {
   }
 }
 
+pub spec fn harms_no_grade(before: Mill, after: Mill) -> Bool {
+  every lane, blend in after.blends { keeps_grade(before, lane, blend) }
+}
+
+// Judges any other arrangement of a mill as a suggestion's is.
+pub fn is_harmless(before: Mill, after: Mill) -> Bool {
+  claim if result { harms_no_grade(before, after) }
+
+  for lane, blend in after.blends {
+    if is_harmed(before, lane, blend) { return false }
+  }
+
+  true
+}
+
 pub spec fn is_improvement(before: Mill, after: Mill) -> Bool {
-  earnings(after) > earnings(before)
-    and every lane, blend in after.blends { keeps_grade(before, lane, blend) }
+  earnings(after) > earnings(before) and harms_no_grade(before, after)
 }
 
 // A change is suggested just if applying it is an improvement, and then its gain is exact.

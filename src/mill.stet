@@ -173,6 +173,44 @@ pub spec fn earnings(mill: Mill) -> Int {
   range_list(0, mill.products.size).sum(lane => lane_earnings(mill, lane, mill.blends[lane]))
 }
 
+// The centigrams of all the orders that a day doesn't fill. A grade outside its limits fills none.
+pub fn Mill.unfilled(self) -> i128 {
+  claim result == shortfall(self)
+
+  var total: i128 = 0
+  for lane in 0..@products.size { total += @lane_unfilled(lane) }
+
+  total
+}
+
+fn Mill.lane_unfilled(self, lane: Lane) -> i128 {
+  claim result == lane_shortfall(self, lane)
+
+  (grade, blend) = (@products[lane], @blends[lane])
+  made = if grade.accepts(blend) { blend.day_weight(@hours) } else { 0 }
+  max(grade.ordered_weight() - made, 0)
+}
+
+spec fn lane_shortfall(mill: Mill, lane: Int) -> Int {
+  ordered = mill.products[lane].order.units * 100_000
+  if not is_within_limits(mill.products[lane], mill.blends[lane]) { return ordered }
+  ordered - min(mill.blends[lane].flow * mill.hours.units, ordered)
+}
+
+pub spec fn shortfall(mill: Mill) -> Int {
+  range_list(0, mill.products.size).sum(lane => lane_shortfall(mill, lane))
+}
+
+// The streams that another arrangement of this mill has in other lanes, in the table's order.
+pub fn Mill.turned_in(self, other: Mill) -> List<Size> {
+  var turned = List<Size>()
+  for at, stream in @streams {
+    if other.streams[at].lane != stream.lane { turned.push(at) }
+  }
+
+  turned
+}
+
 // Returns whether this stream's spout can be turned to this lane from another one.
 pub fn Mill.can_send(self, stream: Size, to: Lane) -> Bool {
   stream < @streams.size

@@ -4,6 +4,13 @@ import ./mill { Lane, Locks, Mill }
 import ./product { Blend, Product }
 import ./units { Hours }
 
+// The search counts its work, in lanes and routes looked at, and never reads a clock. So it stops
+// at the same place on any machine.
+pub const usual_work = 40_000_000
+
+// If there are no more arrangements than this, it does all the work that they take.
+const always_settled = 1_000_000
+
 // Flour in a lane: a day's centigrams, and how far it's inside each of the grade's four limits,
 // weighted by flow. Unlike averages, these add up, so each stream's part in them stands alone.
 data Load { weight: i128 = 0, margins: [i128; 4] = [0; 4] }
@@ -69,6 +76,16 @@ fn free_spouts(mill: Mill, locks: Locks) -> List<Spout> {
   spouts.sorted_by(spout => -spout.home().load.weight)
 }
 
+fn are_few(spouts: [Spout]) -> Bool {
+  var arrangements = 1
+  for spout in spouts {
+    arrangements *= spout.routes.size
+    if arrangements > always_settled { return false }
+  }
+
+  true
+}
+
 fn route(mill: Mill, stream: Size, lane: Lane) -> Route {
   Route { lane, load: Load.of(mill.streams[stream].blend(), mill.products[lane], mill.hours) }
 }
@@ -86,6 +103,7 @@ type Search {
   turns: Int = 0,
   best: List<Lane>,
   best_rank: Rank? = none,
+  work_done: Int = 0,
 }
 
 fn Search.new(mill: Mill, most_turns: Int) -> Search {
@@ -102,14 +120,16 @@ fn Search.new(mill: Mill, most_turns: Int) -> Search {
   Search { goals, feed_price, most_turns, lanes: mill.lanes(), loads, best: mill.lanes() }
 }
 
-fn Search.shift(edit self, stream: Size, from: Route, to: Route) {
+fn Search.shift(edit self, spout: Spout, from: Route, to: Route) {
   @loads[from.lane].add(from.load, figure => -figure)
   @loads[to.lane].add(to.load, figure => figure)
-  @lanes[stream] = to.lane
+  @lanes[spout.stream] = to.lane
+  @turns += Int(from.lane == spout.home().lane) - Int(to.lane == spout.home().lane)
 }
 
 // Keeps the arrangement that's being tried, if it harms no grade and is the best so far.
 fn Search.consider(edit self) {
+  @work_done += @loads.size
   var unfilled: i128 = 0, value: i128 = 0
   for lane, load in @loads {
     is_within_limits = load.is_within_limits()
@@ -118,7 +138,10 @@ fn Search.consider(edit self) {
   }
 
   rank: Rank = (unfilled, -value, @turns)
-  if @best_rank is some(best) and (best < rank or (best == rank and @best <= @lanes)) { return }
+  if @best_rank is some(so_far) and (so_far < rank or (so_far == rank and @best <= @lanes)) {
+    return
+  }
+
   @best = @lanes
   @best_rank = rank
 }
@@ -170,27 +193,35 @@ fn Search.bound(self, open: [Spout]) -> Rank? {
 }
 
 // Tries each way to set these spouts, which are at home, and leaves them there. It comes to each
-// arrangement at most once, by turning its spouts in this list's order.
-fn Search.explore(edit self, open: [Spout]) {
+// arrangement at most once, by turning its spouts in this list's order. Returns false if it gave
+// up, because the work done had reached `stop_at`.
+fn Search.explore(edit self, open: [Spout], stop_at: Int?) -> Bool {
   @consider()
-  if @turns >= @most_turns { return }
+  if @turns >= @most_turns { return true }
   for at, spout in open {
-    bound = @bound(open[at..]) else return
-    if @best_rank is some(best) and best < bound { return }
-    @turns += 1
-    for other in spout.others() {
-      @shift(spout.stream, spout.home(), other)
-      @explore(open[at + 1..])
-      @shift(spout.stream, other, spout.home())
-    }
+    if stop_at is some(most) and @work_done >= most { return false }
+    @work_done += @loads.size + open[at..].sum(later => later.routes.size)
+    bound = @bound(open[at..]) else break
+    if @best_rank is some(so_far) and so_far < bound { break }
 
-    @turns -= 1
+    for other in spout.others() {
+      @shift(spout, spout.home(), other)
+      is_finished = @explore(open[at + 1..], stop_at)
+      @shift(spout, other, spout.home())
+      if not is_finished { return false }
+    }
   }
+
+  true
 }
 
-// Returns each stream's lane in the best arrangement that turns at most this many spouts.
-pub fn best_lanes(mill: Mill, locks: Locks, most_turns: Int) -> List<Lane> {
+// Each stream's lane, and whether the search ruled out anything better.
+pub data Found { lanes: List<Lane>, is_best_possible: Bool }
+
+// Looks for the best arrangement that turns at most this many spouts.
+pub fn best(mill: Mill, locks: Locks, most_turns: Int, work: Int = usual_work) -> Found {
+  spouts = free_spouts(mill, locks)
   var search = Search.new(mill, most_turns)
-  search.explore(free_spouts(mill, locks))
-  search.best
+  is_best_possible = search.explore(spouts, if are_few(spouts) { none } else { work })
+  Found { lanes: search.best, is_best_possible }
 }

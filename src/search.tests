@@ -55,8 +55,15 @@ fn standings(mill: Mill, locks: Locks) -> List<Standing> {
 }
 
 fn best_within(ranked: [Standing], most_turns: Int) -> List<Lane> {
-  best = ranked.first_where(found => found.2 <= most_turns) else panic("staying put harms nothing")
-  best.3
+  first = ranked.first_where(found => found.2 <= most_turns) else panic("staying put harms nothing")
+  first.3
+}
+
+// These mills are small, so the search has to finish however little work it's allowed.
+fn best_lanes(mill: Mill, locks: Locks, most_turns: Int) -> List<Lane> {
+  found = best(mill, locks, most_turns, work: 0)
+  expect found.is_best_possible
+  found.lanes
 }
 
 test "the search finds the arrangement that trying them all does" (
@@ -92,4 +99,16 @@ test "a plan is judged as it's finished, though each turn alone would do harm" {
 test "of equal plans, it's the one with the earlier lane for the first stream that differs" {
   twin = Stream { ..stream("A", 1000, 12, 0.4, each(white, brown)), reach: [white, brown] }
   expect best_lanes(mill_with([twin, twin]), Set(), 2) == [white, brown]
+}
+
+test "it may only give up beyond a million arrangements" {
+  grades = List.filled_by(9, at => Product { name: "G{at}", price: 500 })
+  var mill = Mill.new(grades, "Feed", 200, 10)
+  everywhere = List.filled_by(10, lane => Lane(lane))
+  for at in 0..7 {
+    mill.add_stream(Stream { ..stream("S{at}", 100, 11, 0.4, 9), reach: everywhere })
+  }
+
+  expect are_few(free_spouts(mill, Set.of([0]))) and not are_few(free_spouts(mill, Set()))
+  expect best(mill, Set(), 7, work: 0) == Found { lanes: mill.lanes(), is_best_possible: false }
 }

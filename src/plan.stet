@@ -1,0 +1,59 @@
+// A plan for the whole mill. The search proposes it, and nothing is shown that fails the check
+// here.
+import ./advice { harms_no_grade }
+import ./mill { Locks, Mill, earnings, has_same_figures, keeps_locks, shortfall }
+import ./search
+
+// The most spouts that a plan may turn, if there's a limit.
+pub type Limit = Size?
+
+pub type Plan {
+  // The mill as the plan would leave it. It's frozen because the state is copied at every key.
+  pub readonly outcome: Frozen<Mill>,
+  pub readonly limit: Limit,
+  // Whether the search ruled out anything better.
+  pub readonly is_best_possible: Bool,
+}
+
+// Orders come first, and then the day's value. If both are the same, it's better to turn nothing.
+spec fn ranks_no_lower(before: Mill, after: Mill) -> Bool {
+  after == before
+    or shortfall(after) < shortfall(before)
+    or (shortfall(after) == shortfall(before) and earnings(after) > earnings(before))
+}
+
+spec fn turn_count(before: Mill, after: Mill) -> Int {
+  range_list(0, before.streams.size).count(at => after.streams[at].lane != before.streams[at].lane)
+}
+
+// What every plan keeps to, whether or not it's the best.
+pub spec fn is_sound(before: Mill, locks: Locks, limit: Limit, after: Mill) -> Bool {
+  has_same_figures(after, before)
+    and keeps_locks(before, locks, after)
+    and harms_no_grade(before, after)
+    and ranks_no_lower(before, after)
+    and if limit is some(most) { turn_count(before, after) <= most }
+}
+
+fn passes_check(before: Mill, locks: Locks, limit: Limit, after: Mill) -> Bool {
+  proved require has_same_figures(after, before)
+  claim if result { is_sound(before, locks, limit, after) }
+
+  turned = before.turned_in(after)
+  is_better = after.unfilled() < before.unfilled()
+    or (after.unfilled() == before.unfilled() and after.day_value() > before.day_value())
+  (is_better or after == before)
+    and advice.is_harmless(before, after)
+    and not turned.any(at => locks.has(at))
+    and turned.size <= (limit else turned.size)
+}
+
+pub fn best(mill: Mill, locks: Locks, limit: Limit, work: Int = search.usual_work) -> Plan {
+  claim is_sound(mill, locks, limit, result.outcome.value) and result.limit == limit
+
+  found = search.best(mill, locks, limit else mill.streams.size, work)
+  var outcome = copy mill
+  outcome.arrange(found.lanes)
+  if not passes_check(mill, locks, limit, outcome) { panic("the search broke a rule of plans") }
+  Plan { outcome: Frozen.of(outcome), limit, is_best_possible: found.is_best_possible }
+}
