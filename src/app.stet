@@ -6,6 +6,7 @@ import ./history { History }
 import ./mill {
   Change, Lane, Locks, Mill, Settings, earnings, has_same_figures, keeps_locks, turns_into,
 }
+import ./plan { Limit, Plan }
 import ./sheet { Sheet, SheetFile }
 import ./wording
 
@@ -19,6 +20,7 @@ pub type Mode =
   | browsing
   | holding(Hold)
   | advising(chosen: Size)
+  | planning(Plan, home: Lane)  // `home` is the lane that the cursor came from.
   | reading(title: Text, page: Text)
   | leaving
 
@@ -56,6 +58,11 @@ pub type App {
   claim @lane < @mill.products.size
   claim if @mode is :holding(hold) { can_hold(@mill, hold, @lane) }
   claim if @mode is :advising(chosen) { chosen < @suggestions.value.size }
+
+  // A plan that's shown keeps the rules for the arrangement and the locks as they are now.
+  claim if @mode is :planning(shown, home) {
+    plan.is_sound(@mill, @locks, shown.limit, shown.outcome.value) and home < @mill.products.size
+  }
 
   // A locked spout is never in the miller's hand, and only the tables can set it to another lane.
   claim if @mode is :holding(hold) {
@@ -127,7 +134,7 @@ pub fn App.selected(self) -> Size? {
   streams.get(@row) else streams.last()
 }
 
-// The change that Enter would make.
+// The move or swap that Enter would make.
 pub fn App.pending(self) -> Change? {
   claim if result is some(change) { @mill.allows(change) }
 
@@ -135,13 +142,19 @@ pub fn App.pending(self) -> Change? {
     :holding(hold) if hold.partner is some(partner) => :swap(hold.stream, partner)
     :holding(hold) if @mill.streams[hold.stream].lane != @lane => :move(hold.stream, @lane)
     :advising(chosen) => @suggestions.value[chosen].change
-    :holding(_) | :browsing | :reading(_, _) | :leaving => none
+    :holding(_) | :browsing | :planning(_, _) | :reading(_, _) | :leaving => none
   }
 }
 
 // The mill as Enter would leave it.
 pub fn App.preview(self) -> Mill {
-  claim if @pending() is some(change) { turns_into(@mill, change, result) } else { result == @mill }
+  claim if @pending() is some(change) {
+    turns_into(@mill, change, result)
+  } else if @mode is :planning(shown, _) {
+    result == shown.outcome.value
+  } else {
+    result == @mill
+  }
 
   // A held stream is in the cursor's lane, and its partner is where it came from.
   claim if @mode is :holding(hold) { result.streams[hold.stream].lane == @lane }
@@ -149,6 +162,7 @@ pub fn App.preview(self) -> Mill {
     result.streams[partner].lane == @mill.streams[hold.stream].lane
   }
 
+  if @mode is :planning(shown, _) { return shown.outcome.value }
   if @pending() is some(change) { @mill.after(change) } else { @mill }
 }
 
@@ -227,6 +241,14 @@ pub fn App.consider(edit self, chosen: Size) {
   @mode = :advising(chosen)
 }
 
+// Previews the best plan within this limit, in place of any that's shown.
+pub fn App.show_plan(edit self, limit: Limit) {
+  claim @mode is :planning(shown, _) and shown.limit == limit
+
+  home = if @mode is :planning(_, lane) { lane } else { @lane }
+  @mode = :planning(plan.best(@mill, @locks, limit), home)
+}
+
 pub fn App.accept(edit self) {
   claim @mill == (old self).preview() and @mode is :browsing
   claim @history.earlier == old @history.earlier + if @mill == old @mill { [] } else { [old @mill] }
@@ -235,6 +257,19 @@ pub fn App.accept(edit self) {
   claim if (old @mode) is :advising(chosen) {
     advice.is_improvement(old @mill, @mill)
       and earnings(@mill) == earnings(old @mill) + (old @suggestions).value[chosen].gain
+  }
+
+  // Taking a plan harms no grade, keeps to its limit, and leaves the miller no worse off.
+  claim if (old @mode) is :planning(shown, _) {
+    plan.is_sound(old @mill, @locks, shown.limit, @mill)
+  }
+
+  if @mode is :planning(shown, _) {
+    first = @mill.turned_in(shown.outcome.value).first() else return @cancel()
+    @history.rearrange(edit @mill, shown.outcome.value, first)
+    @mode = :browsing
+    @suggestions = Frozen.of(advice.suggestions(@mill, @locks))
+    return @point_at(first)
   }
 
   change = @pending() else return @cancel()
@@ -247,7 +282,11 @@ pub fn App.accept(edit self) {
 }
 
 pub fn App.cancel(edit self) {
-  if replace(edit @mode, :browsing) is :holding(hold) { @point_at(hold.stream) }
+  match replace(edit @mode, :browsing) {
+    :holding(hold) => @point_at(hold.stream)
+    :planning(_, home) => @lane = home
+    :browsing | :advising(_) | :reading(_, _) | :leaving => {}
+  }
 }
 
 pub fn App.undo(edit self) {

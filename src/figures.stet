@@ -84,6 +84,12 @@ pub fn tonnes(blend: Blend, grade: Product, day: Hours) -> Text {
   quotient(weight, centigrams_per_tonne, places_for(grade.order.units, 1000, 1), rounding)
 }
 
+// The tonnes of these grades' orders that aren't filled, rounded up so that a little isn't none.
+pub fn unfilled(centigrams: i128, grades: [Product]) -> Text {
+  places = grades.map(grade => places_for(grade.order.units, 1000, 1)).max() else 1
+  quotient(centigrams, centigrams_per_tonne, places, :up)
+}
+
 // `value` is in the units of `Mill.day_value`.
 pub fn money(value: i128) -> Text { quotient(value, value_per_coin, 2, :half_up) }
 

@@ -74,3 +74,10 @@ test "tonnes beside their order look short just when they are" (ordered: Tonnes,
   shown = Thousandths.read(tonnes(blend, bread, day).replace(",", "")) else panic("it's a number")
   expect (shown < ordered) == (blend.day_weight(day) < bread.ordered_weight())
 }
+
+test "tonnes unfilled are rounded up, to the decimals of the finest order" {
+  coarse = Product { name: "White", price: 500, order: 20 }
+  expect [i128(0), 1, 1_376_000_000].map(weight => unfilled(weight, [coarse]))
+    == ["0.0", "0.1", "13.8"]
+  expect unfilled(1_376_000_000, [coarse, Product { ..coarse, order: 0.25 }]) == "13.76"
+}

@@ -5,6 +5,7 @@ import ./app { App }
 import ./board
 import ./figures
 import ./mill { Mill }
+import ./plan { Plan }
 import ./wording
 
 // What the miller can ask for that needs the files.
@@ -16,6 +17,8 @@ const help = """
             and ↓ chooses a stream there to swap it with. The figures
             show what would happen. Enter accepts, and Esc puts it back.
   s         List the moves and swaps that pay and harm no grade.
+  b         Show the best plan for the whole mill, orders first. 1 to 9
+            limit its turns, and 0 lifts the limit. Enter accepts it.
   x         Lock or unlock a stream, so that nothing turns its spout.
   u         Undo the last change.
   p         Print the spout settings to spouts.txt.
@@ -41,9 +44,11 @@ pub fn show(edit state: App, perform: fn(edit App, Request)) {
 
   preview = state.preview()
   title(state, preview)
-  board.show(state, preview, has_streams: state.mode is not :advising(_))
+  board.show(state, preview, has_streams: state.mode is not :advising(_) | :planning(_, _))
   if state.mode is :advising(chosen) {
     suggestion_list(edit state, chosen)
+  } else if state.mode is :planning(shown, _) {
+    plan_list(state, shown)
   } else {
     ui.separator()
     ui.label(if state.selected() is some(at) { wording.stream(state.mill, at) } else { "" })
@@ -54,6 +59,7 @@ pub fn show(edit state: App, perform: fn(edit App, Request)) {
     :browsing => browsing_keys(edit state, perform)
     :holding(_) => holding_keys(edit state)
     :advising(chosen) => advising_keys(edit state, chosen)
+    :planning(_, _) => planning_keys(edit state)
     :reading(heading, page) => page_dialog(edit state, heading, page)
     :leaving => leaving_dialog(edit state, perform)
   }
@@ -63,7 +69,7 @@ pub fn show(edit state: App, perform: fn(edit App, Request)) {
 
 fn title(state: App, preview: Mill) {
   value = figures.money(preview.day_value())
-  figure = if state.pending() is none {
+  figure = if state.pending() is none and state.mode is not :planning(_, _) {
     "Day's value {value}"
   } else {
     "Would be {value} ({figures.gain(preview.day_value() - state.mill.day_value())})"
@@ -89,6 +95,8 @@ fn message(state: App, preview: Mill) {
       Run { text: "{wording.change(state.mill, change)}  " },
       Run { text: wording.consequences(state.mill, preview), style: board.caution },
     ])
+  } else if state.mode is :planning(_, _) {
+    ui.text(wording.unfilled(state.mill, preview))
   } else if state.mode is :holding(_) {
     ui.label("← → carry it to another lane, and then ↓ chooses a stream to swap it with.")
   } else if state.suggestions.value.first() is some(best) {
@@ -127,10 +135,37 @@ fn advising_keys(edit state: App, chosen: Size) {
   if ui.is_pressed(:escape, help: "back") or ui.is_pressed(:char('s')) { state.cancel() }
 }
 
+fn plan_list(state: App, shown: Plan) {
+  lines = wording.plan_lines(state.mill, shown, has_locks: not state.locks.is_empty())
+  ui.panel(wording.plan_title(state.mill, shown), () => {
+    // Each limit's list has its own name, so that it starts at the top.
+    name = "plan {shown.limit else 0}"
+    ui.scroll_list(name, lines.size, at => ui.text(lines[at]))
+    if ui.is_pressed(:char('k')) { ui.scroll_by(name, -1) }
+    if ui.is_pressed(:char('j')) { ui.scroll_by(name, 1) }
+  })
+}
+
+fn planning_keys(edit state: App) {
+  if is_either(:left, 'h') { state.step_across(-1) }
+  if is_either(:right, 'l') { state.step_across(1) }
+  if ui.is_pressed(:enter, help: "accept") { state.accept() }
+  if ui.is_pressed(:escape, help: "back") { state.cancel() }
+  for at, digit in "123456789".char_list() {
+    hint = if at == 0 { "to 9 limit the turns" } else { "" }
+    if ui.is_pressed(:char(digit), help: hint) { state.show_plan(at + 1) }
+  }
+
+  if ui.is_pressed(:char('0'), help: "any number") or ui.is_pressed(:char('b')) {
+    state.show_plan(none)
+  }
+}
+
 fn browsing_keys(edit state: App, perform: fn(edit App, Request)) {
   arrow_keys(edit state)
   if ui.is_pressed(:char(' '), help: "pick up") or ui.is_pressed(:enter) { state.pick_up() }
   if ui.is_pressed(:char('s'), help: "suggest") { state.consider(0) }
+  if ui.is_pressed(:char('b')) { state.show_plan(none) }
   if ui.is_pressed(:char('x')) { state.toggle_lock() }
   if ui.is_pressed(:char('u'), help: "undo") { state.undo() }
   if ui.is_pressed(:char('p'), help: "print") { perform(edit state, :print) }

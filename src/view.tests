@@ -1,6 +1,6 @@
 // A Session runs the view with no terminal.
 import extra/tui { Frame }
-import ./examples { Sketch, brown, feed, mill_with, small_mill, stream, white }
+import ./examples { Sketch, Step, brown, feed, mill_with, random_mill, small_mill, stream, white }
 import ./mill { Stream }
 import ./product { Product }
 
@@ -171,7 +171,7 @@ test "u is refused just while it would turn a locked spout" {
 
 test "no keys turn a locked spout" (sketch: Sketch, choices: [u8; 40]) {
   var state = App.new(sketch.mill())
-  keys: List<Text> = ["h", "j", "l", "x", " l", " hj", " lj", "\r", "s\r", "u", escape]
+  keys: List<Text> = ["h", "j", "l", "x", " l", " hj", " lj", "\r", "s\r", "b2\r", "u", escape]
   for choice in choices {
     (before, locks) = (state.mill.lanes(), state.locks)
     _ = frame_after(edit state, keys[choice % keys.size])
@@ -179,11 +179,74 @@ test "no keys turn a locked spout" (sketch: Sketch, choices: [u8; 40]) {
   }
 }
 
+test "a plan may give up value for an order, and says what's still short" {
+  grades: List<Product> = [
+    Product { name: "White", price: 500, order: 24 },
+    Product { name: "Brown", price: 300, order: 48 },
+  ]
+  var mill = Mill.new(grades, "Feed", 100, 24)
+  for name in ["A", "B"] {
+    mill.add_stream(Stream { ..stream(name, 1000, 11, 0.4, white), reach: [white, brown] })
+  }
+
+  screen = screen_of(mill, "b")
+  expect screen.contains("Would be 19,200.00 (-4,800.00)")
+  expect screen.contains("Plan: best possible · 1 turn · no limit")
+  expect screen.contains(
+    "│Brown is still short, with 24.0 t of 48.0. │\n│Turn B from White to Brown │"
+  )
+  expect screen.contains("Orders unfilled: 48.0 t now, 24.0 t afterwards.")
+  expect screen.contains("enter accept escape back 1 to 9 limit the turns 0 any number")
+  expect mill_after("b\r", mill) == mill.after(:move(1, brown))
+}
+
+test "a plan names a grade that it leaves outside its limits" {
+  mill = mill_with([Stream { ..stream("Bran", 1000, 16, 5, white), reach: [white] }])
+  expect screen_of(mill, "b").contains("White is still outside its limits.")
+}
+
+test "a plan with no turns says what it's the best of, and Enter changes nothing" {
+  expect screen_after("b\rb").contains("This arrangement is already the best. ")
+  expect screen_after("b\rb4").contains("already the best within this limit.")
+  expect screen_after("lxb").contains("already the best with these locks.")
+  expect screen_after("lxb\ru").contains("There's nothing to undo.")
+}
+
+// Its plan turns all twelve streams.
+fn wasteful_mill() -> Mill {
+  mill_with(List.filled_by(12, at => Stream {
+    ..stream("S{at}", 100, 11, 0.4, feed),
+    reach: [white, feed],
+  }))
+}
+
+test "a long plan scrolls, and a digit limits it until 0 or the next b" {
+  mill = wasteful_mill()
+  expect not screen_of(mill, "b").contains("Turn S11")
+  expect screen_of(mill, "b{each("j", down).repeat(30)}").contains("Turn S11 from Feed to White")
+  expect screen_of(mill, "b{"j".repeat(30)}9").contains("Turn S0 from")
+  expect screen_of(mill, "b9").contains("best possible · 9 turns · limit 9")
+  expect screen_of(mill, "b9{each("0", "b", "{escape}b")}") == screen_of(mill, "b")
+}
+
+test "Esc from a plan leaves everything as it was, even after looking along the lanes" {
+  expect screen_of(small_mill(), "bll", (32, 24)).contains("◂ Brown │Feed")
+  expect screen_after("ljbh2ll{escape}") == screen_after("lj")
+}
+
+test "one u takes back a whole plan, unless any of its spouts is locked" {
+  mill = wasteful_mill()
+  expect mill_after("b\ru", mill) == mill
+  expect screen_of(mill, "b\rjjxu").contains("Can't undo: S2 is locked.")
+  expect mill_after("b\rjjxu", mill).streams_in(white).size == 12
+}
+
 test "the keys and the help fit a standard screen, and no key acts behind the help" {
   expect screen_after("")
     .contains("space pick up s suggest u undo p print w save r reload ? help q quit")
   expect screen_after("?").contains("Choose a stream")
     and screen_after("?").contains("so it's valued as feed")
+  expect screen_after("?").contains("b Show the best plan") and screen_after("?").contains("x Lock")
   expect screen_after("?l h{escape}") == screen_after("")
 }
 
@@ -193,7 +256,7 @@ test "any keys on any screen can all be undone" (
   size: (u8, u8),
 ) {
   var state = App.new(sketch.mill()), session = ui.Session.new((size.0, size.1 % 50))
-  keys: List<Text> = ["h", "j", "k", "l", " ", "\r", "s", "u", "?", escape]
+  keys: List<Text> = ["h", "j", "k", "l", " ", "\r", "s", "b", "1", "u", "?", escape]
   for choice in choices.first_items(30) {
     session.send_keys(keys[choice % keys.size])
     _ = session.render((edit provider) => with ui.View = edit provider {
@@ -221,7 +284,7 @@ fn requests_after(keys: Str, is_saved: Bool) -> List<Request> {
 
 // A save or a print that's refused tells the miller to reload.
 test "wherever w saves or p prints, r reloads" {
-  keys: List<Text> = ["h", " ", "\r", "s", "u", "?", "q", escape]
+  keys: List<Text> = ["h", " ", "\r", "s", "b", "u", "?", "q", escape]
   (route, is_saved) = ("{each(keys)}{each(keys)}", each(false, true))
   if not requests_after("{route}{each("w", "p")}", is_saved).is_empty() {
     expect requests_after("{route}r", is_saved) == [:reload]
@@ -262,4 +325,12 @@ test "Enter gives the figures that were on the screen" (sketch: Sketch, attempts
     expect lane_figures(accepted) == lane_figures(shown) and lane_figures(shown).count("Value") == 4
     expect shown.contains("Would be {figures.money(state.mill.day_value())} (")
   }
+}
+
+test "Enter gives the figures that a plan showed" (seed: u32, limit: Step) {
+  var state = App.new(random_mill(seed, streams: 8, grades: 3, most_reach: 3))
+  shown = squeezed(frame_after(edit state, "b{limit}"))
+  accepted = squeezed(frame_after(edit state, "\r"))
+  expect lane_figures(accepted) == lane_figures(shown) and lane_figures(shown).count("Value") == 4
+  expect shown.contains("Would be {figures.money(state.mill.day_value())} (")
 }
