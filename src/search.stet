@@ -1,5 +1,6 @@
 // Looks for the best arrangement of a mill, by branch and bound. It starts from the accepted
 // arrangement, and tries each further turn unless nothing that follows from it could be the best.
+import ./advice
 import ./mill { Lane, Locks, Mill }
 import ./product { Blend, Product }
 import ./units { Hours }
@@ -10,6 +11,10 @@ pub const usual_work = 40_000_000
 
 // If there are no more arrangements than this, it does all the work that they take.
 const always_settled = 1_000_000
+
+// With no more streams than this, it follows the suggestions to their end, whatever work that
+// takes.
+const always_followed = 60
 
 // Flour in a lane: a day's centigrams, and how far it's inside each of the grade's four limits,
 // weighted by flow. Unlike averages, these add up, so each stream's part in them stands alone.
@@ -62,6 +67,10 @@ data Spout { stream: Size, routes: List<Route> }
 
 fn Spout.home(self) -> read Route { @routes[0] }
 fn Spout.others(self) -> [Route] { @routes[1..] }
+
+fn Spout.route_to(self, lane: Lane) -> read Route {
+  @routes.first_where(known => known.lane == lane) else panic("a spout stays within its reach")
+}
 
 // The spouts that are worth turning. The largest come first, since they rule out the most.
 fn free_spouts(mill: Mill, locks: Locks) -> List<Spout> {
@@ -168,6 +177,7 @@ fn Search.bound(self, open: [Spout]) -> Rank? {
 
   // Each stream goes where it's paid the most. In a lane that it would be sure to spoil, it fills
   // no order and earns the price of feed, unless that lane is protected, when it can't go there.
+  var gains = List<i128>()
   for spout in open {
     var most: i128? = none
     for Route { lane, load } in spout.routes {
@@ -181,8 +191,14 @@ fn Search.bound(self, open: [Spout]) -> Rank? {
       most = max(most else price, price)
     }
 
-    value += spout.home().load.weight * (try most - prices[spout.home().lane])
+    gain = spout.home().load.weight * (try most - prices[spout.home().lane])
+    if gain > 0 { gains.push(gain) } else { value += gain }
   }
+
+  // Each gain takes a turn, so there may only be room for the largest.
+  turns_left = @most_turns - @turns
+  if gains.size > turns_left { gains.sort() }
+  value += gains.last_items(turns_left).sum()
 
   var unfilled: i128 = 0
   for lane, load in highest {
@@ -215,6 +231,29 @@ fn Search.explore(edit self, open: [Spout], stop_at: Int?) -> Bool {
   true
 }
 
+// Sets each of these spouts to its stream's lane in `lanes`.
+fn Search.arrange(edit self, spouts: [Spout], lanes: [Lane]) {
+  for spout in spouts {
+    (from, to) = (@lanes[spout.stream], lanes[spout.stream])
+    if from != to { @shift(spout, spout.route_to(from), spout.route_to(to)) }
+  }
+}
+
+// Considers where taking the top suggestion again and again would lead, so that the plan is no
+// worse.
+fn Search.follow_suggestions(edit self, take mill: Mill, locks: Locks, spouts: [Spout], work: Int) {
+  size = mill.streams.size
+  stop_at = @work_done + work
+  while size <= always_followed or @work_done < stop_at {
+    top = advice.suggestions(mill, locks).first() else return
+    @work_done += 4 * size * (size + mill.products.size)
+    mill.apply(top.change)
+    @arrange(spouts, mill.lanes())
+    if @turns > @most_turns { return }
+    @consider()
+  }
+}
+
 // Each stream's lane, and whether the search ruled out anything better.
 pub data Found { lanes: List<Lane>, is_best_possible: Bool }
 
@@ -223,5 +262,6 @@ pub fn best(mill: Mill, locks: Locks, most_turns: Int, work: Int = usual_work) -
   spouts = free_spouts(mill, locks)
   var search = Search.new(mill, most_turns)
   is_best_possible = search.explore(spouts, if are_few(spouts) { none } else { work })
+  if not is_best_possible { search.follow_suggestions(mill, locks, spouts, work) }
   Found { lanes: search.best, is_best_possible }
 }

@@ -1,5 +1,6 @@
-import ./examples { Sketch, Step, brown, mill_with, random_mill, stream, white }
+import ./examples { Sketch, Step, brown, feed, mill_with, random_mill, stream, white }
 import ./mill { Stream }
+import ./units { Thousandths }
 
 // A slow model, written from the ticket. It blends every lane again for each arrangement, of a mill
 // whose day has ten hours.
@@ -110,5 +111,31 @@ test "it may only give up beyond a million arrangements" {
   }
 
   expect are_few(free_spouts(mill, Set.of([0]))) and not are_few(free_spouts(mill, Set()))
-  expect best(mill, Set(), 7, work: 0) == Found { lanes: mill.lanes(), is_best_possible: false }
+  expect not best(mill, Set(), 7, work: 0).is_best_possible
+}
+
+fn after_every_suggestion(take mill: Mill, locks: Locks) -> Mill {
+  while advice.suggestions(mill, locks).first() is some(top) { mill = mill.after(top.change) }
+  mill
+}
+
+test "with sixty streams, giving up at once is still no worse than taking every suggestion" (
+  seed: u32,
+  locked: [Step; 3],
+) {
+  mill = random_mill(seed, streams: 60, grades: 8, most_reach: 4)
+  locks = Set.of(locked.map(at => Size(at)))
+  found = standing(mill, best(mill, locks, 60, work: 0).lanes) else panic("it does harm")
+  expect found <= (standing(mill, after_every_suggestion(mill, locks).lanes()) else panic("harm"))
+}
+
+test "a limit rules out most of a large mill's arrangements" {
+  mill = mill_with(List.filled_by(60, at => Stream {
+    ..stream("S{at}", Thousandths.units(100_000 + at), 13, 0.4, feed),
+    reach: [brown, feed],
+  }))
+
+  found = best(mill, Set(), 9, work: 1_000_000)
+  expect found.is_best_possible
+  expect found.lanes == List.filled(51, feed) + List.filled(9, brown)
 }
