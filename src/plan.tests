@@ -1,7 +1,8 @@
-import ./examples { brown, feed, mill_with, small_mill, stream, white, worth }
+import ./examples { brown, feed, mill_with, random_mill, small_mill, stream, white, worth }
 import ./mill { Stream }
 import ./tables
 import ./units { TenThousandths }
+import ./wording
 import ./workbook { Workbook }
 
 const sample_grades: Str = embed "../sample/grades.csv"
@@ -103,4 +104,22 @@ test "the check refuses a locked turn, too many turns, harm, a loss and a needle
   short = mill_with([stream("C1", 100, 12, 0.4, brown), stream("Idle", 0, 11, 0.4, feed)])
   expect not passes_check(short, Set(), none, short.after(:move(0, white)))
   expect not passes_check(short, Set(), none, short.after(:move(1, white)))
+}
+
+test "a large mill's plan passes the check, however soon the search gives up" (
+  seed: u32,
+  limit: u8,
+  work: u16,
+) {
+  mill = random_mill(seed, streams: 70, grades: 6, most_reach: 5)
+  found = best(mill, Set.of([0, 7, 30]), if limit < 10 { limit + 1 } else { none }, work)
+  expect found.outcome.value.unfilled() <= mill.unfilled()
+}
+
+test "a search that gives up says best found, and doesn't call the arrangement the best" {
+  mill = random_mill(0, streams: 70, grades: 6, most_reach: 5)
+  found = best(mill, Set(), none, work: 0)
+  expect wording.plan_title(mill, found) == "Plan: best found · 0 turns · no limit"
+  expect wording.plan_lines(mill, found, has_locks: false)[0]
+    == "The search stopped early, and found nothing better."
 }

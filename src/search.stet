@@ -1,5 +1,6 @@
 // Looks for the best arrangement of a mill, by branch and bound. It starts from the accepted
 // arrangement, and tries each further turn unless nothing that follows from it could be the best.
+import random
 import ./advice
 import ./mill { Lane, Locks, Mill }
 import ./product { Blend, Product }
@@ -7,7 +8,8 @@ import ./units { Hours }
 
 // The search counts its work, in lanes and routes looked at, and never reads a clock. So it stops
 // at the same place on any machine.
-pub const usual_work = 40_000_000
+pub const usual_work = 30_000_000
+const work_for_a_part = 50_000
 
 // If there are no more arrangements than this, it does all the work that they take.
 const always_settled = 1_000_000
@@ -254,14 +256,63 @@ fn Search.follow_suggestions(edit self, take mill: Mill, locks: Locks, spouts: [
   }
 }
 
+// Improves on the best so far, by searching one small part of the mill after another.
+fn Search.improve(edit self, spouts: [Spout], work: Int) {
+  var rng = random.new(0)  // The seed is fixed, so that a mill always gets the same plan.
+  stop_at = @work_done + work
+  while @work_done < stop_at {
+    part = @choose_part(spouts, edit rng)
+    @work_done += spouts.size
+    var start = copy @best
+    for spout in part { start[spout.stream] = spout.home().lane }
+    @arrange(spouts, start)
+    _ = @explore(part, @work_done + work_for_a_part)
+  }
+}
+
+// A few spouts that can trade flour among a few lanes. Each can also go home, or stay where it is.
+fn Search.choose_part(self, spouts: [Spout], edit rng: random.Rng) -> List<Spout> {
+  var order = List.filled_by(spouts.size, at => at), lanes = List<Lane>(), part = List<Spout>()
+  rng.shuffle(edit order)
+  (lane_count, spout_count) = (rng.between(2, 4), rng.between(4, 16))
+
+  // It has two that are already turned, wherever they are, so that a limit's turns can be reused.
+  var turned_to_add = 2
+  for at in order {
+    spout = spouts[at]
+    (now, home) = (@best[spout.stream], spout.home().lane)
+    is_near = lanes.is_empty() or lanes.has(now)
+    if is_near and lanes.size < lane_count {
+      lanes.push_unique(now)
+      lanes.push_unique(spout.routes[rng.below(spout.routes.size)].lane)
+    }
+
+    if now != home and turned_to_add > 0 {
+      turned_to_add -= 1
+    } else if not is_near or part.size >= spout_count {
+      continue
+    }
+
+    routes = spout.routes.filter(way => way.lane == home or way.lane == now or lanes.has(way.lane))
+    if routes.size > 1 { part.push(Spout { stream: spout.stream, routes }) }
+  }
+
+  part.sorted_by(spout => -spout.home().load.weight)
+}
+
 // Each stream's lane, and whether the search ruled out anything better.
 pub data Found { lanes: List<Lane>, is_best_possible: Bool }
 
-// Looks for the best arrangement that turns at most this many spouts.
+// Looks for the best arrangement that turns at most this many spouts. `work` is for each of
+// its three stages, and the last two only run if the first gives up.
 pub fn best(mill: Mill, locks: Locks, most_turns: Int, work: Int = usual_work) -> Found {
   spouts = free_spouts(mill, locks)
   var search = Search.new(mill, most_turns)
   is_best_possible = search.explore(spouts, if are_few(spouts) { none } else { work })
-  if not is_best_possible { search.follow_suggestions(mill, locks, spouts, work) }
+  if not is_best_possible {
+    search.follow_suggestions(mill, locks, spouts, work)
+    search.improve(spouts, work)
+  }
+
   Found { lanes: search.best, is_best_possible }
 }

@@ -27,12 +27,18 @@ fn judge(mill: Mill, lanes: [Lane], lane: Lane) -> Judged {
   Judged { is_within, filled, unfilled: ordered - filled, value: i128(grams) * sold_as.price.units }
 }
 
+fn turns_in(mill: Mill, lanes: [Lane]) -> Int {
+  var turns = 0
+  for at, lane in lanes { turns += Int(lane != mill.streams[at].lane) }
+  turns
+}
+
 type Standing = (Int, i128, Int, List<Lane>)
 
 // The lowest is the best. It's none if a protected grade is harmed.
 fn standing(mill: Mill, lanes: List<Lane>) -> Standing? {
   now = mill.lanes()
-  var unfilled = 0, value: i128 = 0, turns = 0
+  var unfilled = 0, value: i128 = 0
   for lane in 0..mill.products.size {
     (before, after) = (judge(mill, now, lane), judge(mill, lanes, lane))
     if before.is_within and (not after.is_within or after.filled < before.filled) { return none }
@@ -40,16 +46,16 @@ fn standing(mill: Mill, lanes: List<Lane>) -> Standing? {
     value += after.value
   }
 
-  for at, lane in lanes { turns += Int(lane != now[at]) }
-  (unfilled, -value, turns, lanes)
+  (unfilled, -value, turns_in(mill, lanes), lanes)
 }
 
-// The standing of every harmless arrangement that reach and locks allow, with the best first.
-fn standings(mill: Mill, locks: Locks) -> List<Standing> {
+// The standing of every harmless arrangement that reach, locks and the limit allow, best first.
+fn standings(mill: Mill, locks: Locks, most_turns: Int) -> List<Standing> {
   var all: List<List<Lane>> = [[]]
   for at, each_stream in mill.streams {
     choices: List<Lane> = if locks.has(at) { [each_stream.lane] } else { each_stream.reach }
     all = all.flat_map(start => choices.map(lane => start + [lane]))
+    all.retain(lanes => turns_in(mill, lanes) <= most_turns)
   }
 
   all.filter_map(lanes => standing(mill, lanes)).sorted()
@@ -73,7 +79,7 @@ test "the search finds the arrangement that trying them all does" (
 ) {
   mill = Sketch { ..sketch, streams: sketch.streams.first_items(6) }.mill()
   locks = Set.of(locked.first_items(2).map(at => Size(at)))
-  ranked = standings(mill, locks)
+  ranked = standings(mill, locks, 6)
   for most_turns in 1..=6 {
     expect best_lanes(mill, locks, most_turns) == best_within(ranked, most_turns)
   }
@@ -81,7 +87,7 @@ test "the search finds the arrangement that trying them all does" (
 
 test "it does so too where limits are tight, orders are short and grades are off spec" (seed: u32) {
   mill = random_mill(seed, streams: 7, grades: 3, most_reach: 3)
-  ranked = standings(mill, Set())
+  ranked = standings(mill, Set(), 7)
   for most_turns in 1..=7 {
     expect best_lanes(mill, Set(), most_turns) == best_within(ranked, most_turns)
   }
@@ -138,4 +144,27 @@ test "a limit rules out most of a large mill's arrangements" {
   found = best(mill, Set(), 9, work: 1_000_000)
   expect found.is_best_possible
   expect found.lanes == List.filled(51, feed) + List.filled(9, brown)
+}
+
+test "wherever it gives up, it keeps the rules, and what it calls best possible is the best" (
+  seed: u32,
+  locked: Step,
+) {
+  mill = random_mill(seed, streams: 24, grades: 3, most_reach: 3)
+  locks = Set.of([Size(locked)])
+  ranked = standings(mill, locks, 2)
+  for work in [0, 100, 1000, 10_000, 1_000_000] {
+    found = best(mill, locks, 2, work)
+    expect ranked.any(allowed => allowed.3 == found.lanes)
+    expect found.is_best_possible or work < 1_000_000
+    if found.is_best_possible { expect found.lanes == best_within(ranked, 2) }
+  }
+}
+
+test "a large mill's plan fills orders that the suggestions leave short, the same way each time" {
+  mill = random_mill(0, streams: 60, grades: 8, most_reach: 3)
+  expect after_every_suggestion(mill, Set()).unfilled() > 0
+  found = best(mill, Set(), 60, work: 500_000)
+  expect not found.is_best_possible and standing(mill, found.lanes)?.0 == 0
+  expect best(mill, Set(), 60, work: 500_000) == found
 }
