@@ -249,6 +249,8 @@ fn Search.follow_suggestions(edit self, take mill: Mill, locks: Locks, spouts: [
   while size <= always_followed or @work_done < stop_at {
     top = advice.suggestions(mill, locks).first() else return
     @work_done += 4 * size * (size + mill.products.size)
+
+    // allow(slow-guard): it only looks through two spouts' reach.
     mill.apply(top.change)
     @arrange(spouts, mill.lanes())
     if @turns > @most_turns { return }

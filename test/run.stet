@@ -18,8 +18,9 @@ fn wait_for(terminal: net.Conn, edit screen: tui.Pane, text: Str) {
 }
 
 // Starts the program on the mill in the working folder, and types each step's keys once the screen
-// shows the step before's text. Then it types `last_keys`, which should end the program.
-fn play(steps: [(Str, Str)], last_keys: Str) {
+// shows the step before's text. Then it types `last_keys`, which should end the program. No step
+// may take longer than `time_limit`.
+fn play(steps: [(Str, Str)], last_keys: Str, time_limit: Duration = 1m) {
   program = settings.program("PROGRAM") else panic("PROGRAM isn't set")
   options = exec.Start {
     input: :terminal,
@@ -33,8 +34,11 @@ fn play(steps: [(Str, Str)], last_keys: Str) {
   terminal = Exec.stream(child, :input) else panic("it has no terminal")
   var screen = tui.Pane.new(80, 24, 0)
   for (keys, text) in steps {
+    start = Clock.monotonic()
     terminal.add(keys.bytes)
     wait_for(terminal, edit screen, text)
+    took = Clock.monotonic() - start
+    if took > time_limit { panic("it took {took} to show {text}") }
   }
 
   terminal.add(last_keys.bytes)
@@ -73,6 +77,7 @@ fn huge_mill() {
   io.save("streams.csv", stream_rows)
   play([("", "Best: Move S49 from G49 to G0"), ("s\r", "Best: Move S99 from G49 to G0")], "qwp")
   check_file("spouts.txt", "G0      <- TURN from G49\n")
+  play([("", "quit"), ("b", "Plan: best"), ("\r", "unsaved")], "uq", 10s)
 
   // The next run finds that sheet up to date, and prints a move that it doesn't save.
   play([("", "Best: Move S99 from G49 to G0")], "s\rqpy")
@@ -80,8 +85,49 @@ fn huge_mill() {
   check_file("spouts.txt", "G49     <- TURN from G0\n")
 }
 
+// G0 is off spec unless its protein is exactly on a figure that no blend gives, so the search can
+// rule out very little. The first `free` streams each reach `reach` grades, and the rest only one.
+fn save_hard_mill(stream_count: Size, grade_count: Size, free: Size, reach: Size) {
+  var grade_rows = "name,price,protein_min,protein_max,ash_min,ash_max,order\nFeed,1,,,,,\n"
+  grade_rows.add("G0,900,12.0001,12.0001,,,50\n")
+  for at in 1..grade_count { grade_rows.add("G{at},{300 + at},,,,,\n") }
+
+  lanes = List.filled_by(reach, at => "G{at}").join("|")
+  var stream_rows = "name,flow,protein,ash,reach,lane\n"
+  for at in 0..stream_count {
+    figures = "{500 + at * at % 97}.{at % 7},{10 + at % 5}.{at % 3},0.5"
+    route: Text = if at < free { "{lanes},G{at % reach}" } else { "G1,G1" }
+    stream_rows.add("S{at},{figures},{route}\n")
+  }
+
+  io.save("grades.csv", grade_rows)
+  io.save("streams.csv", stream_rows)
+}
+
+fn plans_in_time() {
+  for (stream_count, grade_count, time_limit) in [(60, 8, 3s), (1000, 50, 10s)] {
+    // These allow a million arrangements, or as near as they can.
+    for (free, reach) in [(19, 2), (12, 3), (6, min(grade_count, 10))] {
+      save_hard_mill(stream_count, grade_count, free, reach)
+      play([("", "quit"), ("b", "best possible")], "\x1bq", time_limit)
+    }
+
+    save_hard_mill(stream_count, grade_count, stream_count, grade_count)
+    steps = [
+      ("", "quit"),
+      ("b", "best found"),
+      ("9", "limit 9"),
+      ("0", "no limit"),
+      ("\r", "unsaved"),
+    ]
+    play(steps, "uq", time_limit)
+  }
+}
+
 fn main() {
   sample_mill()
   io.remove("spouts.txt")
   huge_mill()
+  io.remove("spouts.txt")
+  plans_in_time()
 }
