@@ -4,7 +4,8 @@ import ./advice { Suggestion }
 import ./earlier { Earlier }
 import ./history { History }
 import ./mill {
-  Change, Lane, Locks, Mill, Settings, earnings, has_same_figures, keeps_locks, turns_into,
+  Change, Lane, Locks, Mill, Settings, earnings, has_same_figures, keeps_locks, lanes_decide,
+  turns_into,
 }
 import ./plan { Limit, Plan }
 import ./sheet { Sheet, SheetFile }
@@ -243,7 +244,7 @@ pub fn App.consider(edit self, chosen: Size) {
 
 // Previews the best plan within this limit, in place of any that's shown.
 pub fn App.show_plan(edit self, limit: Limit) {
-  claim @mode is :planning(shown, _) and shown.limit == limit
+  claim @mode is :planning(shown, _) and shown == plan.best(@mill, @locks, limit)
 
   home = if @mode is :planning(_, lane) { lane } else { @lane }
   @mode = :planning(plan.best(@mill, @locks, limit), home)
@@ -265,6 +266,7 @@ pub fn App.accept(edit self) {
   }
 
   if @mode is :planning(shown, _) {
+    proof lanes_decide(shown.outcome.value, @mill)
     first = @mill.turned_in(shown.outcome.value).first() else return @cancel()
     @history.rearrange(edit @mill, shown.outcome.value, first)
     @mode = :browsing

@@ -114,6 +114,8 @@ pub fn Mill.settings(self) -> Settings {
 }
 
 pub fn Mill.streams_in(self, lane: Lane) -> List<Size> {
+  claim every at in result { at < @streams.size and @streams[at].lane == lane }
+
   var found = List<Size>()
   for at, stream in @streams {
     if stream.lane == lane { found.push(at) }
@@ -203,12 +205,23 @@ pub spec fn shortfall(mill: Mill) -> Int {
 
 // The streams that another arrangement of this mill has in other lanes, in the table's order.
 pub fn Mill.turned_in(self, other: Mill) -> List<Size> {
+  claim every at, stream in @streams { result.has(at) == (other.streams[at].lane != stream.lane) }
+  claim every at in result { at < @streams.size }
+  claim result.size == turn_count(self, other, @streams.size)
+
   var turned = List<Size>()
   for at, stream in @streams {
+    invariant turned.size == turn_count(self, other, at)
+
     if other.streams[at].lane != stream.lane { turned.push(at) }
   }
 
   turned
+}
+
+// How many of the first `count` streams are in other lanes.
+pub spec fn turn_count(before: Mill, after: Mill, count: Int) -> Int {
+  range_list(0, count).count(at => after.streams.get(at)?.lane != before.streams.get(at)?.lane)
 }
 
 // Returns whether this stream's spout can be turned to this lane from another one.

@@ -1,7 +1,7 @@
 // A plan for the whole mill. The search proposes it, and nothing is shown that fails the check
 // here.
 import ./advice { harms_no_grade }
-import ./mill { Locks, Mill, earnings, has_same_figures, keeps_locks, shortfall }
+import ./mill { Locks, Mill, earnings, has_same_figures, keeps_locks, shortfall, turn_count }
 import ./search
 
 // The most spouts that a plan may turn, if there's a limit.
@@ -22,17 +22,13 @@ spec fn ranks_no_lower(before: Mill, after: Mill) -> Bool {
     or (shortfall(after) == shortfall(before) and earnings(after) > earnings(before))
 }
 
-spec fn turn_count(before: Mill, after: Mill) -> Int {
-  range_list(0, before.streams.size).count(at => after.streams[at].lane != before.streams[at].lane)
-}
-
 // What every plan keeps to, whether or not it's the best.
 pub spec fn is_sound(before: Mill, locks: Locks, limit: Limit, after: Mill) -> Bool {
   has_same_figures(after, before)
     and keeps_locks(before, locks, after)
     and harms_no_grade(before, after)
     and ranks_no_lower(before, after)
-    and if limit is some(most) { turn_count(before, after) <= most }
+    and if limit is some(most) { turn_count(before, after, before.streams.size) <= most }
 }
 
 fn passes_check(before: Mill, locks: Locks, limit: Limit, after: Mill) -> Bool {
@@ -48,7 +44,9 @@ fn passes_check(before: Mill, locks: Locks, limit: Limit, after: Mill) -> Bool {
     and turned.size <= (limit else turned.size)
 }
 
-pub fn best(mill: Mill, locks: Locks, limit: Limit, work: Int = search.usual_work) -> Plan {
+// It uses no clock or other port, so the same arguments always give the same plan.
+pub fn best(mill: Mill, locks: Locks, limit: Limit, work: Int = search.usual_work) -> Plan
+    uses nothing {
   claim is_sound(mill, locks, limit, result.outcome.value) and result.limit == limit
 
   found = search.best(mill, locks, limit else mill.streams.size, work)
