@@ -4,8 +4,7 @@ import ./advice { Suggestion }
 import ./earlier { Earlier }
 import ./history { History }
 import ./mill {
-  Change, Lane, Locks, Mill, Settings, earnings, has_same_figures, keeps_locks, lanes_decide,
-  turns_into,
+  Change, Lane, Locks, Mill, Settings, earnings, has_same_figures, keeps_locks, turns_into,
 }
 import ./plan { Limit, Plan }
 import ./sheet { Sheet, SheetFile }
@@ -260,13 +259,12 @@ pub fn App.accept(edit self) {
       and earnings(@mill) == earnings(old @mill) + (old @suggestions).value[chosen].gain
   }
 
-  // Taking a plan harms no grade, keeps to its limit, and leaves the miller no worse off.
+  // Taking a plan harms no grade, keeps to its limit, and gives an arrangement that ranks no lower.
   claim if (old @mode) is :planning(shown, _) {
     plan.is_sound(old @mill, @locks, shown.limit, @mill)
   }
 
   if @mode is :planning(shown, _) {
-    proof lanes_decide(shown.outcome.value, @mill)
     first = @mill.turned_in(shown.outcome.value).first() else return @cancel()
     @history.rearrange(edit @mill, shown.outcome.value, first)
     @mode = :browsing

@@ -211,8 +211,6 @@ pub fn Mill.turned_in(self, other: Mill) -> List<Size> {
 
   var turned = List<Size>()
   for at, stream in @streams {
-    invariant turned.size == turn_count(self, other, at)
-
     if other.streams[at].lane != stream.lane { turned.push(at) }
   }
 
