@@ -8,7 +8,7 @@ import ./units { Hours }
 
 // The search counts its work, in lanes and routes looked at, and never reads a clock. So it stops
 // at the same place on any machine.
-pub const usual_work = 30_000_000
+pub const usual_work = 20_000_000
 const work_for_a_part = 50_000
 
 // If there are no more arrangements than this, it does all the work that they take.
