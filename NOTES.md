@@ -20,8 +20,10 @@ None.
 10. A spout whose setting differs from the last sheet that I printed is always marked.
 11. A plan harms no protected grade, and never ranks below the arrangement that I have. Accepting it
     gives exactly the figures shown.
-12. No plan, suggestion, move, swap or undo turns a locked spout.
+12. No plan, suggestion, move, swap, `g` or undo turns a locked spout.
 13. A plan that's called best possible is the best.
+14. `g` changes no figure, and one `u` gives back exactly the arrangement that it changed.
+15. The screen never says that I'm back at the sheet's settings unless every stream is.
 
 ## Other rules
 - A grade that's within its limits but short of its order is protected. A suggestion or a plan keeps
@@ -42,7 +44,12 @@ None.
 - `b` while a plan is shown starts again with no limit.
 - A plan that finds nothing better only says "already the best" if it's best possible, and that's
   within its limit and the locks.
-- `x` works only while no stream is held and no suggestion or plan is shown.
+- `x` and `g` work only while no stream is held and no suggestion or plan is shown.
+- `g` leaves a stream where it is if it's locked, or its spout no longer reaches its lane on the
+  sheet. The others still move. Each stream that then isn't as the sheet has it counts as one that
+  couldn't be put back, and they're named in the table's order.
+- `g` reads no file. spouts.txt is read at the start, at a reload and at each `p`, even one that's
+  refused or fails. If it was then missing or not a whole sheet, `g` doesn't use an older one.
 - Choosing a stream to swap with passes over the locked ones, and names them.
 - A refused `u` undoes nothing, even of a plan whose other spouts are free, and stays next to undo.
 - A reload may set a locked spout to another lane, if the table does. It keeps the lock by name, in
@@ -55,7 +62,7 @@ None.
   is known to have streams.csv open for writing.
 - Reloading makes the unsaved moves again by name, in any case, lists any that it can't, and forgets
   the rest of the undo history. An unsaved move wins over a newer lane in the table. A swap counts as
-  two moves and a plan as one for each turn, so some may be kept without the others.
+  two moves, and a plan or a `g` as one for each turn, so some may be kept without the others.
 - A table may be a symbolic link only to a file in the mill's folder, and nothing is saved or printed
   through a link.
 - The sheet has the local time.
