@@ -79,7 +79,7 @@ pub type App {
   claim @history.ends_at(@mill)
 
   // Looking, previewing, locking, saving and printing leave the arrangement and its history alone.
-  claim every method except [accept, undo, reload] {
+  claim every method except [accept, go_back, undo, reload] {
     @mill == old @mill and @history.earlier == old @history.earlier
   }
 
@@ -287,6 +287,23 @@ pub fn App.cancel(edit self) {
     :planning(_, home) => @lane = home
     :browsing | :advising(_) | :reading(_, _) | :leaving => {}
   }
+}
+
+// Puts each stream that it can in its lane on the last sheet, as one change.
+pub fn App.go_back(edit self) {
+  if @sheet_file is :missing { return @notice.add("There's no sheet to go back to.") }
+  :holds(found) =
+    @sheet_file else return @notice.add("Can't go back: spouts.txt can't be read as a whole sheet.")
+
+  outcome = @mill.set_to(found.value.settings, @locks)
+  turned = @mill.turned_in(outcome)
+  @notice = wording.went_back(outcome, turned.size, outcome.not_set_to(found.value.settings))
+
+  first = turned.first() else return
+  @history.rearrange(edit @mill, outcome, first)
+  @mode = :browsing
+  @suggestions = Frozen.of(advice.suggestions(@mill, @locks))
+  @point_at(first)
 }
 
 pub fn App.undo(edit self) {

@@ -103,10 +103,7 @@ fn locked_names(state: App) -> List<Text> { state.locks.map(at => state.mill.str
 
 test "a reload keeps locks by name, and still takes a locked spout's lane from the table" {
   var state = App.new(small_mill())
-  for stream in [1, 2] {
-    state.point_at(stream)
-    state.toggle_lock()
-  }
+  for stream in [1, 2] { state.lock(stream) }
 
   edited = small_streams
     .replace("C1,", "C0,100,11,0.4,White,White\nC1,")
@@ -191,4 +188,79 @@ test "a failed print counts if its file can't be read back" {
   state.mark_print_failed(:unreadable)
   state.undo()
   expect turns_on_the_sheet(state) == ["B1 300 Brown <- TURN from White"]
+}
+
+fn sheet_of(mill: Mill) -> SheetFile { :holds(Frozen.of(Sheet.of(mill))) }
+
+fn App.lock(edit self, stream: Size) {
+  @point_at(stream)
+  @toggle_lock()
+}
+
+test "going back takes each lane that it can from the sheet, and reports the other streams" (
+  sketch: Sketch,
+  picks: [u8; 5],
+  edits: List<Edit>,
+  locked: Step,
+) {
+  printed = examples.rearranged(sketch.mill(), picks)
+  var book = Workbook.of(sketch.mill())
+  for at, how in edits.first_items(4) { revise(edit book, how, "New {at}") }
+  var state = App.new(mill_of(book), sheet_of(printed), Set.of([Size(locked)]))
+
+  var expected = copy book, turned = 0, left = List<Text>()
+  for at, row in book.streams {
+    on_sheet = Workbook.of(printed).streams.filter(other => other.name == row.name)
+    match on_sheet {
+      [was] if was.lane == row.lane => {}
+      [was] if row.reach.has(was.lane) and at != locked => {
+        expected.streams[at].lane = was.lane
+        turned += 1
+      }
+      else => left.push(row.name)
+    }
+  }
+
+  state.go_back()
+  expect state.mill == mill_of(expected) and state.is_saved() == (turned == 0)
+  expect state.notice.contains("as on the sheet") == left.is_empty()
+  expect state.notice.starts_with("Turned {turned} spout") == (turned > 0 or not left.is_empty())
+  expect state.notice.ends_with("put back {left.size}: {left.join(", ")}.") == not left.is_empty()
+
+  state.undo()
+  expect state.mill == mill_of(book) and state.notice.contains("nothing to undo") == (turned == 0)
+}
+
+test "going back leaves a spout that's locked or no longer reaches, and turns the others" {
+  printed = small_mill().after(:move(1, white)).after(:move(2, examples.feed))
+  is_locked = each(false, true)
+  streams = if is_locked {
+    Text(small_streams)
+  } else {
+    small_streams.replace("0.6,White|", "0.6,")
+  }
+
+  var state = App.new(tables.read_mill(small_grades, streams, 10), sheet_of(printed))
+  if is_locked { state.lock(1) }
+  state.go_back()
+  expect state.mill == state.saved.after(:move(2, examples.feed))
+  expect state.notice == "Turned 1 spout. Couldn't put back 1: B1."
+}
+
+test "a name's case, a spout that's gone and a lock in the right lane don't stop going back" {
+  recased = tables.read_mill(small_grades.upper_ascii(), small_streams.lower_ascii(), 10)
+  var state = App.new(recased, sheet_of(mill_with_b3("Feed").after(:move(1, white))))
+  state.lock(0)
+  state.go_back()
+  expect state.mill == recased.after(:move(1, white))
+  expect state.notice == "Turned 1 spout. Every stream is now as on the sheet."
+}
+
+test "once the sheet is found to be gone or spoiled, going back doesn't use an older one" {
+  var state = App.new(small_mill(), sheet_of(small_mill().after(:move(1, white))))
+  found = each(SheetFile.missing, :unreadable, :not_a_sheet)
+  if each(false, true) { state.reload(small_mill(), found) } else { state.mark_print_failed(found) }
+  state.go_back()
+  expect state.mill == small_mill()
+  expect state.notice.contains(if found is :missing { "no sheet" } else { "can't be read" })
 }

@@ -371,6 +371,37 @@ pub fn Mill.arrange(edit self, lanes: [Lane]) {
   }
 }
 
+// The mill with each spout turned to its lane in `settings`, unless it's locked or has no such lane
+// in its reach.
+pub fn Mill.set_to(self, settings: Settings, locks: Locks) -> Mill {
+  var changed = copy self
+  for at, stream in @streams {
+    if locks.has(at) { continue }
+    to = stream.reach.first_where(lane => @is_setting(settings, at, lane)) else continue
+
+    // allow(slow-guard): it only looks through one spout's reach.
+    if to != stream.lane { changed.apply(:move(at, to)) }
+  }
+
+  changed
+}
+
+// The streams that `settings` has in another lane, or doesn't have, in the table's order.
+pub fn Mill.not_set_to(self, settings: Settings) -> List<Size> {
+  var found = List<Size>()
+  for at, stream in @streams {
+    if not @is_setting(settings, at, stream.lane) { found.push(at) }
+  }
+
+  found
+}
+
+// Returns whether `settings` has this stream in this lane, going by their names in any case.
+fn Mill.is_setting(self, settings: Settings, stream: Size, lane: Lane) -> Bool {
+  settings.get(name_key(@streams[stream].name)) is some(grade)
+    and name_key(grade) == name_key(@products[lane].name)
+}
+
 // The mill as it would be after a change.
 pub fn Mill.after(self, change: Change) -> Mill {
   require @allows(change)

@@ -17,6 +17,14 @@ pub fn locked(mill: Mill, streams: [Size]) -> Text {
   "{names} {if streams.size == 1 { "is" } else { "are" }} locked."
 }
 
+// What came of going back to the sheet. `left` has the streams that still aren't as it has them.
+pub fn went_back(mill: Mill, turned: Size, left: [Size]) -> Text {
+  if turned == 0 and left.is_empty() { return "Every stream is already as on the sheet." }
+  done = "Turned {turned.with_noun("spout", "spouts")}."
+  if left.is_empty() { return "{done} Every stream is now as on the sheet." }
+  "{done} Couldn't put back {left.size}: {left.map(at => mill.streams[at].name).join(", ")}."
+}
+
 fn lane_of(mill: Mill, at: Size) -> Str { mill.products[mill.streams[at].lane].name }
 
 pub fn change(mill: Mill, proposed: Change) -> Text {
