@@ -20,6 +20,7 @@ const help = """
   b         Show the best plan for the whole mill, orders first. 1 to 9
             limit its turns, and 0 lifts the limit. Enter accepts it.
   x         Lock or unlock a stream, so that nothing turns its spout.
+  g         Go back to the settings on the last sheet.
   u         Undo the last change.
   p         Print the spout settings to spouts.txt.
   w         Save the lanes in streams.csv.
@@ -29,7 +30,6 @@ const help = """
   Protein and ash are percentages, weighted by flow, with the grade's
   limits below them. Tonnes and value are for a day. ▲ marks a figure
   that's too high, and ▼ one that's too low.
-
   passes    Within its limits, and its order is met.
   short     Within its limits, but below its order.
   off spec  Outside its limits, so it's valued as feed.
@@ -167,6 +167,7 @@ fn browsing_keys(edit state: App, perform: fn(edit App, Request)) {
   if ui.is_pressed(:char('s'), help: "suggest") { state.consider(0) }
   if ui.is_pressed(:char('b')) { state.show_plan(none) }
   if ui.is_pressed(:char('x')) { state.toggle_lock() }
+  if ui.is_pressed(:char('g'), help: "go back") { state.go_back() }
   if ui.is_pressed(:char('u'), help: "undo") { state.undo() }
   if ui.is_pressed(:char('p'), help: "print") { perform(edit state, :print) }
   if ui.is_pressed(:char('w'), help: "save") { perform(edit state, :save) }

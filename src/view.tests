@@ -3,6 +3,7 @@ import extra/tui { Frame }
 import ./examples { Sketch, Step, brown, feed, mill_with, random_mill, small_mill, stream, white }
 import ./mill { Stream }
 import ./product { Product }
+import ./sheet { Sheet }
 
 const escape = "\x1b"
 const down = "\x1b[B"
@@ -169,9 +170,13 @@ test "u is refused just while it would turn a locked spout" {
   expect mill_after(" lj\r{each("xux", "jx")}u") == small_mill()
 }
 
-test "no keys turn a locked spout" (sketch: Sketch, choices: [u8; 40]) {
-  var state = App.new(sketch.mill())
-  keys: List<Text> = ["h", "j", "l", "x", " l", " hj", " lj", "\r", "s\r", "b2\r", "u", escape]
+fn with_sheet(mill: Mill, printed: Mill) -> App {
+  App.new(mill, :holds(Frozen.of(Sheet.of(printed))))
+}
+
+test "no keys turn a locked spout" (sketch: Sketch, picks: [u8; 6], choices: [u8; 40]) {
+  var state = with_sheet(sketch.mill(), examples.rearranged(sketch.mill(), picks))
+  keys: List<Text> = ["h", "j", "l", "x", " l", " hj", " lj", "\r", "s\r", "b2\r", "g", "u", escape]
   for choice in choices {
     (before, locks) = (state.mill.lanes(), state.locks)
     _ = frame_after(edit state, keys[choice % keys.size])
@@ -241,22 +246,31 @@ test "one u takes back a whole plan, unless any of its spouts is locked" {
   expect mill_after("b\rjjxu", mill).streams_in(white).size == 12
 }
 
+test "g does nothing while a stream is held, or a suggestion, a plan or a dialog is shown" {
+  var state = with_sheet(small_mill(), small_mill().after(:move(2, feed)))
+  before = frame_after(edit state, each(" ", " l", "s", "b", "?", "q")).text()
+  expect frame_after(edit state, "g").text() == before and state.mill == small_mill()
+}
+
 test "the keys and the help fit a standard screen, and no key acts behind the help" {
   expect screen_after("")
-    .contains("space pick up s suggest u undo p print w save r reload ? help q quit")
+    .contains("space pick up s suggest g go back u undo p print w save r reload ? help\nq quit")
   expect screen_after("?").contains("Choose a stream")
     and screen_after("?").contains("so it's valued as feed")
   expect screen_after("?").contains("b Show the best plan") and screen_after("?").contains("x Lock")
+  expect screen_after("?").contains("g Go back to the settings on the last sheet.")
   expect screen_after("?l h{escape}") == screen_after("")
 }
 
 test "any keys on any screen can all be undone" (
   sketch: Sketch,
+  picks: [u8; 6],
   choices: List<u8>,
   size: (u8, u8),
 ) {
-  var state = App.new(sketch.mill()), session = ui.Session.new((size.0, size.1 % 50))
-  keys: List<Text> = ["h", "j", "k", "l", " ", "\r", "s", "b", "1", "u", "?", escape]
+  var state = with_sheet(sketch.mill(), examples.rearranged(sketch.mill(), picks))
+  var session = ui.Session.new((size.0, size.1 % 50))
+  keys: List<Text> = ["h", "j", "k", "l", " ", "\r", "s", "b", "1", "g", "u", "?", escape]
   for choice in choices.first_items(30) {
     session.send_keys(keys[choice % keys.size])
     _ = session.render((edit provider) => with ui.View = edit provider {
