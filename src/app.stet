@@ -47,6 +47,8 @@ pub type App {
   history: History,
   // The answer to the last key, if it needs one.
   pub notice: Text = "",
+  // The streams that follow the notice, as far as the screen has room for their names.
+  pub notice_streams: List<Size> = [],
 }
   // What's suggested was worked out for the arrangement as it is now.
   claim every found in @suggestions.value { advice.is_suggested(@mill, @locks, found) }
@@ -297,7 +299,8 @@ pub fn App.go_back(edit self) {
 
   outcome = @mill.set_to(found.value.settings, @locks)
   turned = @mill.turned_in(outcome)
-  @notice = wording.went_back(outcome, turned.size, outcome.not_set_to(found.value.settings))
+  @notice_streams = outcome.not_set_to(found.value.settings)
+  @notice = wording.went_back(turned.size, @notice_streams.size)
 
   first = turned.first() else return
   @history.rearrange(edit @mill, outcome, first)

@@ -225,7 +225,8 @@ test "going back takes each lane that it can from the sheet, and reports the oth
   expect state.mill == mill_of(expected) and state.is_saved() == (turned == 0)
   expect state.notice.contains("as on the sheet") == left.is_empty()
   expect state.notice.starts_with("Turned {turned} spout") == (turned > 0 or not left.is_empty())
-  expect state.notice.ends_with("put back {left.size}: {left.join(", ")}.") == not left.is_empty()
+  expect state.notice.ends_with("put back {left.size}") == not left.is_empty()
+  expect state.notice_streams.map(at => state.mill.streams[at].name) == left
 
   state.undo()
   expect state.mill == mill_of(book) and state.notice.contains("nothing to undo") == (turned == 0)
@@ -244,7 +245,7 @@ test "going back leaves a spout that's locked or no longer reaches, and turns th
   if is_locked { state.lock(1) }
   state.go_back()
   expect state.mill == state.saved.after(:move(2, examples.feed))
-  expect state.notice == "Turned 1 spout. Couldn't put back 1: B1."
+  expect state.notice == "Turned 1 spout. Couldn't put back 1" and state.notice_streams == [1]
 }
 
 test "a name's case, a spout that's gone and a lock in the right lane don't stop going back" {

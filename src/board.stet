@@ -11,6 +11,9 @@ const narrowest_lane = 15
 // A lane this wide has room for each stream's protein and ash.
 const wide_lane = 29
 
+// A lane's name, its figures and its streams' heading, with one stream and a count of the others.
+pub const least_rows = 13
+
 pub const muted = Style { dim: true }
 pub const good = Style { color: :green }
 pub const bad = Style { color: :red, bold: true }

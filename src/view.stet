@@ -35,26 +35,33 @@ const help = """
   off spec  Outside its limits, so it's valued as feed.
   """
 
+const least_message_rows = 2
+
 // This runs again after every key, so change the state only inside a handler.
 pub fn show(edit state: App, perform: fn(edit App, Request)) {
   ui.intercept_keys(_ => {
     state.notice.clear()
+    state.notice_streams.clear()
     false
   })
 
   preview = state.preview()
   title(state, preview)
-  board.show(state, preview, has_streams: state.mode is not :advising(_) | :planning(_, _))
-  if state.mode is :advising(chosen) {
-    suggestion_list(edit state, chosen)
-  } else if state.mode is :planning(shown, _) {
-    plan_list(state, shown)
-  } else {
-    ui.separator()
-    ui.label(if state.selected() is some(at) { wording.stream(state.mill, at) } else { "" })
-  }
+  ui.with_size((columns, rows) => {
+    board.show(state, preview, has_streams: state.mode is not :advising(_) | :planning(_, _))
+    if state.mode is :advising(chosen) {
+      suggestion_list(edit state, chosen)
+    } else if state.mode is :planning(shown, _) {
+      plan_list(state, shown)
+    } else {
+      ui.separator()
+      ui.label(if state.selected() is some(at) { wording.stream(state.mill, at) } else { "" })
+    }
 
-  message(state, preview)
+    // The message can have the rows that the lanes, the separator and the stream's line can spare.
+    message(state, preview, columns, max(rows - board.least_rows - 2, least_message_rows))
+  })
+
   match state.mode {
     :browsing => browsing_keys(edit state, perform)
     :holding(_) => holding_keys(edit state)
@@ -82,9 +89,27 @@ fn title(state: App, preview: Mill) {
   })
 }
 
-fn message(state: App, preview: Mill) {
+// The notice, with as many of its streams' names as fit.
+fn fitted_notice(state: App, columns: Size, rows: Int) -> Text {
+  streams = state.notice_streams
+  if streams.is_empty() { return state.notice }
+
+  // The last names may take less room than saying how many more there are.
+  whole = wording.with_names(state.notice, state.mill, streams, streams.size)
+  if height_of(whole, columns) <= rows { return whole }
+
+  most = List.filled_by(streams.size, at => at + 1).partition_point(count => {
+    height_of(wording.with_names(state.notice, state.mill, streams, count), columns) <= rows
+  })
+
+  wording.with_names(state.notice, state.mill, streams, most)
+}
+
+fn height_of(text: Str, columns: Size) -> Size { tui.wrap([Run { text }], columns).size }
+
+fn message(state: App, preview: Mill, columns: Size, rows: Int) {
   if not state.notice.is_empty() {
-    ui.text(state.notice, style: board.caution)
+    ui.text(fitted_notice(state, columns, rows), style: board.caution)
 
     // What Enter would do is never hidden.
     if state.pending() is none { return }

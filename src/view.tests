@@ -252,6 +252,31 @@ test "g does nothing while a stream is held, or a suggestion, a plan or a dialog
   expect frame_after(edit state, "g").text() == before and state.mill == small_mill()
 }
 
+// None of this mill's streams is on its sheet.
+fn screen_with_new_streams(count: Size, keys: Str, size: (Int, Int), prefix: Str = "N") -> Text {
+  mill = mill_with(List.filled_by(count, at => stream("{prefix}{at}", 10, 11, 0.4, white)))
+  var state = with_sheet(mill, small_mill())
+  squeezed(frame_after(edit state, keys, size)).replace("\n", " ")
+}
+
+test "g names as many streams as fit below the lanes, and counts the rest" {
+  (size, ending) = each(
+    ((80, 24), "N86 and 113 more."),
+    ((40, 16), "N6 and 193 more."),
+    ((120, 40), "N198, N199."),
+  )
+  screen = screen_with_new_streams(200, "g", size)
+  expect screen.contains("Turned 0 spouts. Couldn't put back 200: N0, N1,")
+  expect screen.contains(ending) and screen.contains("Tonnes 20.0") and screen.ends_with("q quit")
+}
+
+test "g's names leave the cursor in sight, aren't cut, and go at the next key" {
+  expect screen_with_new_streams(200, "g", (80, 24)).contains("N0 10│")
+  expect screen_with_new_streams(90, "g", (80, 24)).contains("N88, N89.")
+  expect screen_with_new_streams(2, "g", (80, 24), "N".repeat(500)).contains("put back 2. space")
+  expect screen_with_new_streams(2, "gu", (80, 24)).contains("There's nothing to undo. space")
+}
+
 test "the keys and the help fit a standard screen, and no key acts behind the help" {
   expect screen_after("")
     .contains("space pick up s suggest g go back u undo p print w save r reload ? help\nq quit")
