@@ -83,6 +83,13 @@ fn huge_mill() {
   play([("", "Best: Move S99 from G49 to G0")], "s\rqpy")
   play([("", "spouts.txt is out of date")], "qp")
   check_file("spouts.txt", "G49     <- TURN from G0\n")
+
+  // That sheet has 21 streams in G0, so g turns the others out of it, unless they're renamed.
+  in_one_lane = stream_rows.lines()[1..].map(row => "{row.cut_last(',').0},G0\n").join("")
+  io.save("streams.csv", "name,flow,protein,ash,reach,lane\n{in_one_lane}")
+  play([("", "quit"), ("g", "Turned 979 spouts. Every stream is now")], "wq", 10s)
+  io.save("streams.csv", stream_rows.replace("S", "New "))
+  play([("", "quit"), ("g", "Couldn't put back 1000: New 0, New 1,"), ("", " more.")], "qy", 10s)
 }
 
 // G0 is off spec unless its protein is exactly on a figure that no blend gives, so the search can
