@@ -4,7 +4,8 @@ import ./advice { Suggestion }
 import ./earlier { Earlier }
 import ./history { History }
 import ./mill {
-  Change, Lane, Locks, Mill, Settings, earnings, has_same_figures, keeps_locks, turns_into,
+  Change, Lane, Locks, Mill, Settings, earnings, follows, has_same_figures, keeps_locks, names_lane,
+  turns_into,
 }
 import ./plan { Limit, Plan }
 import ./sheet { Sheet, SheetFile }
@@ -293,6 +294,25 @@ pub fn App.cancel(edit self) {
 
 // Puts each stream that it can in its lane on the last sheet, as one change.
 pub fn App.go_back(edit self) {
+  claim if @sheet_file is :holds(last) {
+    follows(old @mill, last.value.settings, @locks, @mill)
+  } else {
+    @mill == old @mill
+  }
+
+  // It changes no figure, and leaves `undo` one step, which no lock is in the way of.
+  claim has_same_figures(@mill, old @mill) and keeps_locks(@mill, @locks, old @mill)
+  claim @history.earlier == old @history.earlier + if @mill == old @mill { [] } else { [old @mill] }
+
+  // The miller is told of each stream that isn't where the crew's sheet has it.
+  claim if @sheet_file is :holds(last) {
+    @notice == wording.went_back((old @mill).turned_in(@mill).size, @notice_streams.size)
+      and every at, stream in @mill.streams {
+        @notice_streams.has(at)
+          == not names_lane(last.value.settings, @mill.products, stream.name, stream.lane)
+      }
+  }
+
   if @sheet_file is :missing { return @notice.add("There's no sheet to go back to.") }
   :holds(found) =
     @sheet_file else return @notice.add("Can't go back: spouts.txt can't be read as a whole sheet.")

@@ -371,11 +371,44 @@ pub fn Mill.arrange(edit self, lanes: [Lane]) {
   }
 }
 
+// `settings` gives this stream the name of this lane, in any case.
+pub spec fn names_lane(settings: Settings, products: [Product], stream: Str, lane: Int) -> Bool {
+  settings.get(name_key(stream)) is some(grade)
+    and products.get(lane) is some(product)
+    and name_key(grade) == name_key(product.name)
+}
+
+// A stream ends up in its lane in `settings` whenever it's free to, and otherwise stays where it
+// is.
+spec fn may_end_in(mill: Mill, settings: Settings, locks: Locks, at: Int, end: Int) -> Bool {
+  stream = mill.streams[at]
+  if not locks.has(at)
+      and any lane in stream.reach { names_lane(settings, mill.products, stream.name, lane) } {
+    names_lane(settings, mill.products, stream.name, end)
+  } else {
+    end == stream.lane
+  }
+}
+
+pub spec fn follows(before: Mill, settings: Settings, locks: Locks, after: Mill) -> Bool {
+  has_same_figures(after, before)
+    and every at, stream in after.streams { may_end_in(before, settings, locks, at, stream.lane) }
+}
+
 // The mill with each spout turned to its lane in `settings`, unless it's locked or has no such lane
 // in its reach.
 pub fn Mill.set_to(self, settings: Settings, locks: Locks) -> Mill {
+  claim follows(self, settings, locks, result)
+
   var changed = copy self
   for at, stream in @streams {
+    invariant has_same_figures(changed, self)
+    invariant every done in 0..at {
+      may_end_in(self, settings, locks, done, changed.streams[done].lane)
+    }
+
+    invariant every later in at..@streams.size { changed.streams[later] == @streams[later] }
+
     if locks.has(at) { continue }
     to = stream.reach.first_where(lane => @is_setting(settings, at, lane)) else continue
 
@@ -388,8 +421,18 @@ pub fn Mill.set_to(self, settings: Settings, locks: Locks) -> Mill {
 
 // The streams that `settings` has in another lane, or doesn't have, in the table's order.
 pub fn Mill.not_set_to(self, settings: Settings) -> List<Size> {
+  claim every at, stream in @streams {
+    result.has(at) == not names_lane(settings, @products, stream.name, stream.lane)
+  }
+
   var found = List<Size>()
   for at, stream in @streams {
+    invariant every other in found { other < at }
+    invariant every done in 0..at {
+      found.has(done)
+        == not names_lane(settings, @products, @streams[done].name, @streams[done].lane)
+    }
+
     if not @is_setting(settings, at, stream.lane) { found.push(at) }
   }
 
@@ -398,6 +441,8 @@ pub fn Mill.not_set_to(self, settings: Settings) -> List<Size> {
 
 // Returns whether `settings` has this stream in this lane, going by their names in any case.
 fn Mill.is_setting(self, settings: Settings, stream: Size, lane: Lane) -> Bool {
+  claim result == names_lane(settings, @products, @streams[stream].name, lane)
+
   settings.get(name_key(@streams[stream].name)) is some(grade)
     and name_key(grade) == name_key(@products[lane].name)
 }
