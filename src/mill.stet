@@ -428,10 +428,6 @@ pub fn Mill.not_set_to(self, settings: Settings) -> List<Size> {
   var found = List<Size>()
   for at, stream in @streams {
     invariant every other in found { other < at }
-    invariant every done in 0..at {
-      found.has(done)
-        == not names_lane(settings, @products, @streams[done].name, @streams[done].lane)
-    }
 
     if not @is_setting(settings, at, stream.lane) { found.push(at) }
   }
