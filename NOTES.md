@@ -71,6 +71,7 @@ None.
 - A spout that one reload removes and another adds again keeps its earlier settings, and gains one.
 - If a grade with no flour is named exactly like another grade with a mark, such as
   `White   <- TURN from Feed`, an old sheet can mean either. It's read as the mark.
+- If a sheet has been edited to list a spout twice, the later row counts.
 - spouts.txt is out of date when it differs, apart from its time, its marks and its line endings,
   from what `p` would print now, so one for other `--hours` is too. So is one that can't be read as a
   whole sheet, and that gives no earlier settings.
