@@ -47,3 +47,48 @@ The owner has already accepted these gaps, and each is as it's described:
   marks. A renamed stream loses its mark.
 - A "best found" plan may not be the best. On 15 of 49 mills with 48 or 60 streams, accepting it and
   pressing `b` again found a better one, by at most 0.2% of the day's value.
+
+## 2027-01-08, at 5ba9999
+**No bug found** in a second review, which looked where the first didn't. The questions above are
+still open, and there are five more below.
+
+### What I tried
+All of it was on the built program.
+- 400 plans for 100 variants of the sample, at its full size of over 300 million arrangements, with
+  no limit and limits of 3, 5 and 9. Each matched a separate exhaustive search, lane for lane.
+- 100 mills of 24 to 1,000 streams, each scrambled from an arrangement known to fill every order, and
+  360 made of several copies of the sample. I compared their plans under different limits.
+- 3,000 sheets with figures at the edges of their limits and orders, against exact fractions.
+- 200 runs killed while saving and printing. The files were always whole, and the next run could
+  save and print, which removed any temporary file.
+- 40 sessions typed in one burst, and again slowly while resizing the terminal. The screens and the
+  files ended the same. Also pastes, function keys, signals, and terminals up to 1,000 by 300.
+- Odd spellings of numbers, `--hours`, time zones, encodings, folder names, a folder that's moved or
+  replaced during a run, and a mill with no streams.
+- A list of 264,130 suggestions, and reloading and printing an unsaved plan for 1,000 streams. Each
+  took under a second.
+
+### For the owner to decide
+Each starts from a fresh copy of the sample, unless it says otherwise.
+
+8. **Should a reload say when it drops lanes that I've saved?** Open streams.csv in an editor, and
+   press `b Enter w` in the program. Change Bran's flow to 2060 in the editor's older copy, save
+   that, and press `r`. All eight turns are gone, and 122,640.00 becomes 119,940.00. The screen says
+   only "Reloaded the tables.", `u` has nothing to undo, and `q` leaves at once. If the plan had been
+   printed, the sheet is called out of date, and `g` brings it back.
+9. **Should a plan with no limit be at least as good as one with a limit?** README.md allows it to be
+   worse, and that can cost orders as well as value. List the sample's streams twice, under different
+   names, with orders of 180, 165, 50 and 45. `b` takes 25 turns and leaves 1.5 t unfilled, while `9`
+   leaves 0.5 t. On one scrambled mill of 120 streams, `b` took 36 turns and left 4.7 t, while `1`
+   filled every order. `b` left some order short on 3 of the 60 scrambled mills with up to 60 streams,
+   and on 27 of the 40 larger ones. Each of those plans was called "best found".
+10. **Should a run that starts with no sheet ask for one?** Press `b Enter w q y` on a mill that has
+    never been printed, and start again. Nothing says that the plan wasn't printed, and `p` marks
+    none of its eight turns. A stream that's added after a sheet was printed has no mark on the next
+    one either, though no sheet has given its setting before. Both follow README.md's rule.
+11. **Should a plan say that it empties a grade that's off spec?** Set Patent's `ash_max` to 0.35, and
+    press `b`. The plan takes all of Patent's 82.3 t, as NOTES.md allows. But it says "Patent is still
+    short, with 0.0 t of 70.0.", though Patent was off spec, and had more than its order.
+12. **Should `p` warn before it replaces text that it didn't write?** Print, quit, and add a note for
+    the crew at the foot of spouts.txt. The next run says only that the sheet is out of date, and the
+    `p` that `q` then offers erases the note. It also replaces a spouts.txt that isn't a sheet at all.
