@@ -7,6 +7,7 @@ import ./mill {
   Change, Lane, Locks, Mill, Settings, earnings, follows, has_same_figures, keeps_locks, names_lane,
   turns_into,
 }
+import ./notice { Named }
 import ./plan { Limit, Plan }
 import ./sheet { Sheet, SheetFile }
 import ./wording
@@ -49,7 +50,7 @@ pub type App {
   // The answer to the last key, if it needs one.
   pub notice: Text = "",
   // The streams that follow the notice, as far as the screen has room for their names.
-  pub notice_streams: List<Size> = [],
+  pub named: Named = Named {},
 }
   // What's suggested was worked out for the arrangement as it is now.
   claim every found in @suggestions.value { advice.is_suggested(@mill, @locks, found) }
@@ -127,6 +128,11 @@ pub fn App.new(
 
   if state.has_old_sheet() { state.notice = old_sheet }
   state
+}
+
+// The notice, with as many of its streams' names as fit.
+pub fn App.fitted_notice(self, fits: fn(Str) -> Bool) -> Text {
+  notice.fitted(@notice, @named.listings(@mill), fits)
 }
 
 // The stream under the cursor, or none if its lane is empty. In a lane with too few streams it's
@@ -306,9 +312,9 @@ pub fn App.go_back(edit self) {
 
   // The miller is told of each stream that isn't where the crew's sheet has it.
   claim if @sheet_file is :holds(last) {
-    @notice == wording.went_back((old @mill).turned_in(@mill).size, @notice_streams.size)
+    @notice == wording.went_back((old @mill).turned_in(@mill).size, @named.not_put_back.size)
       and every at, stream in @mill.streams {
-        @notice_streams.has(at)
+        @named.not_put_back.has(at)
           == not names_lane(last.value.settings, @mill.products, stream.name, stream.lane)
       }
   }
@@ -319,8 +325,8 @@ pub fn App.go_back(edit self) {
 
   outcome = @mill.set_to(found.value.settings, @locks)
   turned = @mill.turned_in(outcome)
-  @notice_streams = outcome.not_set_to(found.value.settings)
-  @notice = wording.went_back(turned.size, @notice_streams.size)
+  @named = Named { not_put_back: outcome.not_set_to(found.value.settings) }
+  @notice = wording.went_back(turned.size, @named.not_put_back.size)
 
   first = turned.first() else return
   @history.rearrange(edit @mill, outcome, first)
@@ -452,12 +458,10 @@ pub fn App.reload(edit self, take fresh: Mill, take sheet_file: SheetFile) {
     printed: @printed,
     history: moves,
     notice: "Reloaded the tables.",
+    named: Named { lost_moves: lost },
   }
 
   if @has_old_sheet() { @notice.add(" {old_sheet}") }
-  if not lost.is_empty() {
-    @notice.add(" These can't go where you had put them: {lost.join(", ")}.")
-  }
 }
 
 fn App.point_at(edit self, stream: Size) {

@@ -12,6 +12,9 @@ fn App.carry(edit self, stream: Size, to: Lane) {
   @accept()
 }
 
+// The notice, as a screen with room for every name has it.
+fn App.said(self) -> Text { @fitted_notice(_ => true) }
+
 fn mill_of(book: Workbook) -> Mill {
   tables.read_mill(book.grades_text(), book.streams_text(), 10)
 }
@@ -95,7 +98,7 @@ test "reloading keeps or reports each unsaved move, and takes all else from the 
       " These can't go where you had put them: {lost.join(", ")}."
     }
 
-    expect state.notice == "Reloaded the tables.{report}"
+    expect state.said() == "Reloaded the tables.{report}"
   }
 }
 
@@ -128,7 +131,7 @@ test "a name whose case has changed keeps its move, and its mark on the sheet" {
     tables.read_mill(small_grades.replace("White", grade), small_streams.replace("B1", spout), 10),
     :missing,
   )
-  expect state.notice == "Reloaded the tables."
+  expect state.said() == "Reloaded the tables."
   expect turns_on_the_sheet(state) == ["{spout} 300 {grade} <- TURN from Brown"]
 }
 
@@ -225,8 +228,8 @@ test "going back takes each lane that it can from the sheet, and reports the oth
   expect state.mill == mill_of(expected) and state.is_saved() == (turned == 0)
   expect state.notice.contains("as on the sheet") == left.is_empty()
   expect state.notice.starts_with("Turned {turned} spout") == (turned > 0 or not left.is_empty())
-  expect state.notice.ends_with("put back {left.size}") == not left.is_empty()
-  expect state.notice_streams.map(at => state.mill.streams[at].name) == left
+  expect state.said().ends_with("put back {left.size}: {left.join(", ")}.") == not left.is_empty()
+  expect state.named.not_put_back.map(at => state.mill.streams[at].name) == left
 
   state.undo()
   expect state.mill == mill_of(book) and state.notice.contains("nothing to undo") == (turned == 0)
@@ -245,7 +248,7 @@ test "going back leaves a spout that's locked or no longer reaches, and turns th
   if is_locked { state.lock(1) }
   state.go_back()
   expect state.mill == state.saved.after(:move(2, examples.feed))
-  expect state.notice == "Turned 1 spout. Couldn't put back 1" and state.notice_streams == [1]
+  expect state.said() == "Turned 1 spout. Couldn't put back 1: B1."
 }
 
 test "a name's case, a spout that's gone and a lock in the right lane don't stop going back" {

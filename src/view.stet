@@ -5,6 +5,7 @@ import ./app { App }
 import ./board
 import ./figures
 import ./mill { Mill }
+import ./notice { Named }
 import ./plan { Plan }
 import ./wording
 
@@ -41,7 +42,7 @@ const least_message_rows = 2
 pub fn show(edit state: App, perform: fn(edit App, Request)) {
   ui.intercept_keys(_ => {
     state.notice.clear()
-    state.notice_streams.clear()
+    state.named = Named {}
     false
   })
 
@@ -89,27 +90,11 @@ fn title(state: App, preview: Mill) {
   })
 }
 
-// The notice, with as many of its streams' names as fit.
-fn fitted_notice(state: App, columns: Size, rows: Int) -> Text {
-  streams = state.notice_streams
-  if streams.is_empty() { return state.notice }
-
-  // The last names may take less room than saying how many more there are.
-  whole = wording.with_names(state.notice, state.mill, streams, streams.size)
-  if height_of(whole, columns) <= rows { return whole }
-
-  most = List.filled_by(streams.size, at => at + 1).partition_point(count => {
-    height_of(wording.with_names(state.notice, state.mill, streams, count), columns) <= rows
-  })
-
-  wording.with_names(state.notice, state.mill, streams, most)
-}
-
 fn height_of(text: Str, columns: Size) -> Size { tui.wrap([Run { text }], columns).size }
 
 fn message(state: App, preview: Mill, columns: Size, rows: Int) {
   if not state.notice.is_empty() {
-    ui.text(fitted_notice(state, columns, rows), style: board.caution)
+    ui.text(state.fitted_notice(text => height_of(text, columns) <= rows), style: board.caution)
 
     // What Enter would do is never hidden.
     if state.pending() is none { return }

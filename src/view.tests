@@ -277,6 +277,18 @@ test "g's names leave the cursor in sight, aren't cut, and go at the next key" {
   expect screen_with_new_streams(2, "gu", (80, 24)).contains("There's nothing to undo. space")
 }
 
+test "a long list of moves that a reload lost leaves the lanes in sight" {
+  mill = mill_with(List.filled_by(200, at => stream("N{at}", 10, 11, 0.4, white)))
+  var printed = copy mill
+  printed.arrange(List.filled(200, feed))
+  var state = with_sheet(mill, printed)
+  state.go_back()
+  state.reload(small_mill(), :missing)
+  screen = squeezed(frame_after(edit state, "")).replace("\n", " ")
+  expect screen.contains("These can't go where you had put them: N0, N1,")
+  expect screen.contains(" more (200 in all).") and screen.contains("Value 5,000.00")
+}
+
 test "the keys and the help fit a standard screen, and no key acts behind the help" {
   expect screen_after("")
     .contains("space pick up s suggest g go back u undo p print w save r reload ? help\nq quit")

@@ -17,21 +17,12 @@ pub fn locked(mill: Mill, streams: [Size]) -> Text {
   "{names} {if streams.size == 1 { "is" } else { "are" }} locked."
 }
 
-// What came of going back to the sheet. `left` streams still aren't as it has them, and their names
-// are to follow.
+// What came of going back to the sheet. `left` streams still aren't as it has them.
 pub fn went_back(turned: Size, left: Size) -> Text {
   done = "Turned {turned.with_noun("spout", "spouts")}."
-  if left > 0 { return "{done} Couldn't put back {left}" }
+  if left > 0 { return done }
   if turned > 0 { return "{done} Every stream is now as on the sheet." }
   "Every stream is already as on the sheet."
-}
-
-// Ends a sentence with the names of the first `count` of these streams.
-pub fn with_names(start: Str, mill: Mill, streams: [Size], count: Size) -> Text {
-  if count == 0 { return "{start}." }
-  names = streams[..count].map(at => mill.streams[at].name).join(", ")
-  rest: Text = if count < streams.size { " and {streams.size - count} more" } else { "" }
-  "{start}: {names}{rest}."
 }
 
 fn lane_of(mill: Mill, at: Size) -> Str { mill.products[mill.streams[at].lane].name }

@@ -1,0 +1,68 @@
+// The sentences of a notice that name streams, and how they share the room on the screen.
+import ./mill { Mill }
+
+// The streams that the miller has to be told of, each list in its table's order.
+pub data Named {
+  // After going back, these still aren't as the sheet has them.
+  not_put_back: List<Size> = [],
+  // A reload couldn't keep their unsaved moves. They go by name, since they may be gone.
+  lost_moves: List<Text> = [],
+}
+
+// A sentence that ends in names. `tally` follows them if any are left out.
+pub data Listing { start: Text, names: List<Text>, tally: Text = "" }
+
+pub fn Named.listings(self, mill: Mill) -> List<Listing> {
+  all = [
+    Listing {
+      start: "Couldn't put back {@not_put_back.size}",
+      names: @not_put_back.map(at => mill.streams[at].name),
+    },
+    Listing {
+      start: "These can't go where you had put them",
+      names: @lost_moves,
+      tally: " ({@lost_moves.size} in all)",
+    },
+  ]
+
+  all.filter(listing => not listing.names.is_empty())
+}
+
+// The sentence with the first `count` of its names.
+fn Listing.sentence(self, count: Size) -> Text {
+  if count == 0 { return "{@start}{@tally}." }
+  rest: Text = if count < @names.size { " and {@names.size - count} more{@tally}" } else { "" }
+  "{@start}: {@names[..count].join(", ")}{rest}."
+}
+
+fn written(opening: Str, listings: [Listing], counts: [Size]) -> Text {
+  var text = Text(opening)
+  for at, listing in listings { text.add(" {listing.sentence(counts[at])}") }
+  text
+}
+
+// The opening and every listing's sentence, with as many names as fit.
+pub fn fitted(opening: Str, listings: [Listing], fits: fn(Str) -> Bool) -> Text {
+  // The listings grow together, so that a long one can't crowd out the others.
+  sizes = listings.map(listing => Size(listing.names.size))
+  most = List.filled_by(sizes.max() else 0, at => Size(at + 1)).partition_point(count => {
+    fits(written(opening, listings, sizes.map(size => min(size, count))))
+  })
+
+  // Then they take turns at the room that's left. A listing's last names may take less of it than
+  // saying how many more there are.
+  var counts: List<Size> = sizes.map(size => min(size, most))
+  loop {
+    before = copy counts
+    for at, size in sizes {
+      if counts[at] == size { continue }
+      for count in [counts[at] + 1, size] {
+        counts[at] = count
+        if fits(written(opening, listings, counts)) { break }
+        counts[at] = before[at]
+      }
+    }
+
+    if counts == before { return written(opening, listings, counts) }
+  }
+}
