@@ -930,3 +930,67 @@ test "g only follows another miller's sheet once it has been read" with scenario
     press(running, "rg", "Day's value 121,032.00")
   })
 }
+
+// What's between the chosen stream's line and the keys, as one line.
+fn message_on(running: HostProcess) -> Text {
+  lines = screen(running).lines().map(line => Text(line.trim()))
+  separator = lines.find_last_where(line => line.starts_with("──")) else panic("no separator")
+  lines[separator + 2..lines.size - 2].join(" ")
+}
+
+// Returns what r says of this table of streams.
+fn reload_with(running: HostProcess, streams: Str) -> Text {
+  write_file("mill/streams.csv", streams)
+  type_and_wait(running, "r")
+  message_on(running)
+}
+
+fn with_lane(streams: Str, name: Str, lane: Str) -> Text {
+  row = streams.lines().first_where(line => line.starts_with("{name},")) else panic("no such row")
+  streams.replace(row, "{row.cut_last(',').0},{lane}")
+}
+
+const reloaded = "Reloaded the tables."
+
+test "a reload names the spouts of a saved plan that an older table turns back" with scenarios {
+  at_the_sample_mill(() => {
+    running = open_screen(hours: 24)
+    type_and_wait(running, "b\rwp\x1b")
+    expect screen(running).contains("Day's value 122,640.00")
+    older = sample_streams.replace("2050", "2060")
+    expect reload_with(running, older)
+      == "{reloaded} {app.old_sheet} The table turned 8 spouts: Break 1, Break 4, Break 5,"
+        + " Sizing 1, Sizing 2, Mids 1b, Mids 4, Duster."
+    expect screen(running).contains("119,940.00") and not screen(running).contains("unsaved")
+    expect reload_with(running, older) == "{reloaded} {app.old_sheet}"
+  })
+}
+
+test "another order, another case or the miller's own lane in the table turns nothing"
+    with scenarios {
+  at_the_sample_mill(() => {
+    running = open_screen(hours: 24)
+    type_and_wait(running, "s\r")
+    write_file("mill/grades.csv", sample_grades.replace("Clears", "CLEARS"))
+    edited = sample_streams.replace("2050", "2060").replace("Clears", "CLEARS")
+    rows = edited.lines()
+    streams = "{rows[0]}\n{rows[1..].reversed().join("\n")}"
+    expect reload_with(running, streams) == reloaded
+    expect screen(running).contains("120,487.20") and screen(running).contains("unsaved")
+    expect reload_with(running, with_lane(streams, "Grader 1", "Patent")) == reloaded
+    expect not screen(running).contains("unsaved")
+  })
+}
+
+// The cursor starts on it.
+const lock_sizing_2 = "x"
+
+test "a reload says that a spout that it turned is locked" with scenarios {
+  at_the_sample_mill(() => {
+    running = open_screen(hours: 24)
+    type_and_wait(running, lock_sizing_2)
+    expect reload_with(running, with_lane(sample_streams, "Sizing 2", "Biscuit"))
+      == "{reloaded} The table turned 1 spout: Sizing 2 (locked)."
+    expect screen(running).contains("119,160.00") and screen(running).contains("Sizing 2 locked")
+  })
+}
