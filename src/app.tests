@@ -56,49 +56,115 @@ fn revise(edit book: Workbook, how: Edit, new_name: Str) {
   }
 }
 
-// The miller moves streams, and may save them part of the way. Then the tables change.
-data Spell { moves: [(Step, Step); 4], saves_after: Step, edits: [Edit; 4] }
+// A stream's or a grade's name changes, or only its case does. Doing it again changes it back.
+data Renaming { is_grade: Bool, is_only_case: Bool, row: Step }
 
-test "reloading keeps or reports each unsaved move, and takes all else from the tables" (
+fn Renaming.of(self, name: Str) -> Text {
+  if @is_only_case {
+    return if name == name.lower_ascii() { name.upper_ascii() } else { name.lower_ascii() }
+  }
+
+  if name.strip_suffix("'") is some(plain) { plain } else { "{name}'" }
+}
+
+fn rename(edit book: Workbook, how: Renaming) {
+  if not how.is_grade {
+    if edit book.streams.get(how.row) is some(row) { row.name = how.of(row.name) }
+    return
+  }
+
+  edit grade = book.grades.get(how.row) else return
+  if grade.name == "Feed" { return }
+  (was, now) = (copy grade.name, how.of(grade.name))
+  grade.name = now
+  for edit row in book.streams {
+    row.reach = row.reach.map(name => if name == was { now } else { name })
+    if row.lane == was { row.lane = now }
+  }
+}
+
+fn is_alike(name: Str, other: Str) -> Bool { name.equals_no_case_ascii(other) }
+
+fn row_named(rows: [StreamRow], name: Str) -> StreamRow? {
+  rows.first_where(row => is_alike(row.name, name))
+}
+
+// The miller moves streams, may save them part of the way, and locks or unlocks some. Then the
+// tables change.
+data Spell {
+  moves: [(Step, Step); 4],
+  saves_after: Step,
+  locks: [Step?; 2],
+  edits: [Edit; 4],
+  renamings: [Renaming?; 3],
+}
+
+// Returns the tables as they were last loaded or saved.
+fn Spell.work(self, edit state: App, take book: Workbook) -> Workbook {
+  for done, (pick, turn) in @moves {
+    stream = pick % state.mill.streams.size
+    reach = state.mill.streams[stream].reach
+    state.carry(stream, reach[turn % reach.size])
+    if done == @saves_after {
+      book = Workbook.of(state.mill)
+      state.mark_saved()
+    }
+  }
+
+  for pick in @locks {
+    if pick is some(stream) { state.lock(stream % state.mill.streams.size) }
+  }
+
+  book
+}
+
+fn sentence(start: Str, names: [Text]) -> Text {
+  if names.is_empty() { "" } else { " {start}: {names.join(", ")}." }
+}
+
+// A model of a reload. Returns the lanes that it should give, and what it should say.
+fn reloaded(mine: Workbook, locked: [Text], saved: Workbook, fresh: Workbook) -> (Workbook, Text) {
+  unsaved = mine.streams.filter(row => row_named(saved.streams, row.name)?.lane != row.lane)
+  var expected = copy fresh, turned = List<Text>()
+  for edit row in expected.streams {
+    if row_named(unsaved, row.name) is some(moved) {
+      lane = row.reach.first_where(name => is_alike(name, moved.lane)) else continue
+      row.lane = lane
+    } else if row_named(mine.streams, row.name) is some(had) and not is_alike(had.lane, row.lane) {
+      is_locked = locked.any(name => is_alike(name, row.name))
+      turned.push(if is_locked { "{row.name} (locked)" } else { row.name })
+    }
+  }
+
+  lost = unsaved.filter(moved => {
+    not (row_named(expected.streams, moved.name) is some(row) and is_alike(row.lane, moved.lane))
+  })
+
+  said = "Reloaded the tables."
+    + sentence("The table turned {turned.size.with_noun("spout", "spouts")}", turned)
+    + sentence("These can't go where you had put them", lost.map(row => row.name))
+  (expected, said)
+}
+
+test "reloading keeps each unsaved move that it can, takes all else from the tables, and says so" (
   sketch: Sketch,
-  spells: [Spell; 3],
+  spells: [Spell; 4],
 ) {
   var state = App.new(sketch.mill()), book = Workbook.of(sketch.mill())
   for round, spell in spells {
     if book.streams.is_empty() { return }
-    for done, (pick, turn) in spell.moves {
-      stream = pick % state.mill.streams.size
-      reach = state.mill.streams[stream].reach
-      state.carry(stream, reach[turn % reach.size])
-      if done == spell.saves_after {
-        book = Workbook.of(state.mill)
-        state.mark_saved()
-      }
-    }
-
-    unsaved = Workbook.of(state.mill).streams
-      .filter(mine => book.streams.any(row => row.name == mine.name and row.lane != mine.lane))
+    saved = spell.work(edit state, book)
+    book = saved
     for at, how in spell.edits { revise(edit book, how, "New {round}.{at}") }
-
-    var expected = copy book, lost = List<Text>()
-    for mine in unsaved {
-      if expected.streams.find_where(row => row.name == mine.name and row.reach.has(mine.lane))
-          is some(at) {
-        expected.streams[at].lane = mine.lane
-      } else {
-        lost.push(mine.name)
-      }
+    for how in spell.renamings {
+      if how is some(renaming) { rename(edit book, renaming) }
     }
 
+    locked = locked_names(state)
+    (expected, said) = reloaded(Workbook.of(state.mill), locked, saved, book)
     state.reload(mill_of(book), :missing)
     expect state.mill == mill_of(expected) and state.is_saved() == (expected == book)
-    report = if lost.is_empty() {
-      ""
-    } else {
-      " These can't go where you had put them: {lost.join(", ")}."
-    }
-
-    expect state.said() == "Reloaded the tables.{report}"
+    expect state.said() == said
   }
 }
 
