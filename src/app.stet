@@ -1,5 +1,6 @@
 // The state of the interface, and what the miller can do to it. Nothing here knows about the
 // screen.
+import unicode { name_key }
 import ./advice { Suggestion }
 import ./earlier { Earlier }
 import ./history { History }
@@ -132,7 +133,7 @@ pub fn App.new(
 
 // The notice, with as many of its streams' names as fit.
 pub fn App.fitted_notice(self, fits: fn(Str) -> Bool) -> Text {
-  notice.fitted(@notice, @named.listings(@mill), fits)
+  notice.fitted(@notice, @named.listings(@mill, @locks), fits)
 }
 
 // The stream under the cursor, or none if its lane is empty. In a lane with too few streams it's
@@ -446,6 +447,13 @@ pub fn App.reload(edit self, take fresh: Mill, take sheet_file: SheetFile) {
     }
   }
 
+  lost_keys = Set.of(lost.map(name => name_key(name)))
+  named = Named {
+    turned: mill.turned_since(@mill.settings())
+      .filter(at => not lost_keys.has(name_key(mill.streams[at].name))),
+    lost_moves: lost,
+  }
+
   // A spout that's new starts where the tables have it.
   var earlier = copy @earlier
   earlier.add_spouts(@saved.settings(), fresh.settings())
@@ -458,7 +466,7 @@ pub fn App.reload(edit self, take fresh: Mill, take sheet_file: SheetFile) {
     printed: @printed,
     history: moves,
     notice: "Reloaded the tables.",
-    named: Named { lost_moves: lost },
+    named,
   }
 
   if @has_old_sheet() { @notice.add(" {old_sheet}") }

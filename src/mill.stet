@@ -435,6 +435,11 @@ pub fn Mill.not_set_to(self, settings: Settings) -> List<Size> {
   found
 }
 
+// Of those, the ones that it has.
+pub fn Mill.turned_since(self, settings: Settings) -> List<Size> {
+  @not_set_to(settings).filter(at => settings.has(name_key(@streams[at].name)))
+}
+
 // Returns whether `settings` has this stream in this lane, going by their names in any case.
 fn Mill.is_setting(self, settings: Settings, stream: Size, lane: Lane) -> Bool {
   claim result == names_lane(settings, @products, @streams[stream].name, lane)

@@ -1,22 +1,32 @@
 // The sentences of a notice that name streams, and how they share the room on the screen.
-import ./mill { Mill }
+import ./mill { Locks, Mill }
 
 // The streams that the miller has to be told of, each list in its table's order.
 pub data Named {
   // After going back, these still aren't as the sheet has them.
   not_put_back: List<Size> = [],
-  // A reload couldn't keep their unsaved moves. They go by name, since they may be gone.
+  // A reload set these to other lanes than the miller had, apart from those in `lost_moves`.
+  turned: List<Size> = [],
+  // It couldn't keep these streams' unsaved moves. They go by name, since they may be gone.
   lost_moves: List<Text> = [],
 }
 
 // A sentence that ends in names. `tally` follows them if any are left out.
 pub data Listing { start: Text, names: List<Text>, tally: Text = "" }
 
-pub fn Named.listings(self, mill: Mill) -> List<Listing> {
+pub fn Named.listings(self, mill: Mill, locks: Locks) -> List<Listing> {
+  locked = @turned.count(at => locks.has(at))
   all = [
     Listing {
       start: "Couldn't put back {@not_put_back.size}",
       names: @not_put_back.map(at => mill.streams[at].name),
+    },
+    Listing {
+      start: "The table turned {@turned.size.with_noun("spout", "spouts")}",
+      names: @turned.map(
+        at => mill.streams[at].name + if locks.has(at) { " (locked)" } else { "" }
+      ),
+      tally: if locked > 0 { " ({locked} locked in all)" } else { "" },
     },
     Listing {
       start: "These can't go where you had put them",
