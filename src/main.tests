@@ -994,3 +994,27 @@ test "a reload says that a spout that it turned is locked" with scenarios {
     expect screen(running).contains("119,160.00") and screen(running).contains("Sizing 2 locked")
   })
 }
+
+test "a reload names a locked stream that's gone, and locks it again when it's back"
+    with scenarios {
+  at_the_sample_mill(() => {
+    running = open_screen(hours: 24)
+    type_and_wait(running, lock_sizing_2)
+    without = sample_streams.lines().filter(row => not row.starts_with("Sizing 2")).join("\n")
+    edited = each(sample_streams.replace("Sizing 2", "Sizing 2a"), without)
+    expect reload_with(running, edited) == "{reloaded} 1 stream that was locked is gone: Sizing 2."
+    expect reload_with(running, edited) == reloaded and not screen(running).contains("lock")
+
+    expect reload_with(running, sample_streams.replace("Sizing 2", "SIZING 2")) == reloaded
+    expect screen(running).contains("SIZING 2 locked")
+    press(running, "b", "best possible · 9 turns")
+    press(running, "\r", "Day's value 122,596.80")
+    expect lane_showing(running, "SIZING 2") == "Patent"
+
+    // A reload takes the cursor back to it.
+    type_and_wait(running, "urx")
+    for streams in [without, Text(sample_streams)] {
+      expect reload_with(running, streams) == reloaded and not screen(running).contains("lock")
+    }
+  })
+}
