@@ -140,8 +140,14 @@ fn reloaded(mine: Workbook, locked: [Text], saved: Workbook, fresh: Workbook) ->
     not (row_named(expected.streams, moved.name) is some(row) and is_alike(row.lane, moved.lane))
   })
 
+  gone = mine.streams
+    .map(row => row.name)
+    .filter(name => locked.has(name) and row_named(fresh.streams, name) is none)
+  were_locked = gone.size.with_noun("stream that was locked is", "streams that were locked are")
+
   said = "Reloaded the tables."
     + sentence("The table turned {turned.size.with_noun("spout", "spouts")}", turned)
+    + sentence("{were_locked} gone", gone)
     + sentence("These can't go where you had put them", lost.map(row => row.name))
   (expected, said)
 }
@@ -151,6 +157,7 @@ test "reloading keeps each unsaved move that it can, takes all else from the tab
   spells: [Spell; 4],
 ) {
   var state = App.new(sketch.mill()), book = Workbook.of(sketch.mill())
+  var locked = List<Text>()
   for round, spell in spells {
     if book.streams.is_empty() { return }
     saved = spell.work(edit state, book)
@@ -160,10 +167,15 @@ test "reloading keeps each unsaved move that it can, takes all else from the tab
       if how is some(renaming) { rename(edit book, renaming) }
     }
 
-    locked = locked_names(state)
+    // Only the miller can take a lock off a name, and only while the table has it.
+    locked = locked.filter(name => row_named(saved.streams, name) is none) + locked_names(state)
     (expected, said) = reloaded(Workbook.of(state.mill), locked, saved, book)
     state.reload(mill_of(book), :missing)
     expect state.mill == mill_of(expected) and state.is_saved() == (expected == book)
+    for at, row in book.streams {
+      expect state.locks.has(at) == locked.any(name => is_alike(name, row.name))
+    }
+
     expect state.said() == said
   }
 }
