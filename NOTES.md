@@ -24,7 +24,7 @@ None.
 13. A plan that's called best possible is the best.
 14. `g` changes no figure, and one `u` gives back exactly the arrangement that it changed.
 15. The screen never says that I'm back at the sheet's settings unless every stream is.
-16. A reload never turns a spout without saying so.
+16. A reload never turns a spout or removes a locked stream without saying so.
 
 ## Other rules
 - A grade that's within its limits but short of its order is protected. A suggestion or a plan keeps
@@ -54,7 +54,8 @@ None.
 - Choosing a stream to swap with passes over the locked ones, and names them.
 - A refused `u` undoes nothing, even of a plan whose other spouts are free, and stays next to undo.
 - A reload may set a locked spout to another lane, if the table does. It keeps the lock by name, in
-  any case, and drops the lock of a stream that's no longer there.
+  any case. A locked stream that comes back is locked again with no notice, and isn't counted as
+  turned, whatever its lane.
 - Figures are read exactly or refused: flows and orders have up to 3 decimals and go to a million,
   percentages up to 4 decimals, and prices up to 2 and go to a billion. None is negative.
 - Names must differ by more than case. A grade's can't have a `|`. Feed is always the last lane.

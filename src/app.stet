@@ -41,6 +41,8 @@ pub type App {
   printed: Settings?,
   was_print_refused: Bool = false,
   pub readonly locks: Locks,
+  // The locked streams that a reload has removed, by the keys of their names.
+  absent_locks: Set<Text> = Set(),
   // It's frozen because the state is copied at every key, and a large mill has many.
   pub readonly suggestions: Frozen<List<Suggestion>>,
   pub readonly mode: Mode = :browsing,
@@ -429,7 +431,7 @@ pub fn App.read(edit self, title: Str, page: Str) { @mode = :reading(title, page
 pub fn App.ask_to_leave(edit self) { @mode = :leaving }
 
 // Starts again from newer tables. Each unsaved move is made again by name, where it still can be,
-// and each lock stays with its stream's name.
+// and each lock stays with its stream's name, even while the tables don't have it.
 pub fn App.reload(edit self, take fresh: Mill, take sheet_file: SheetFile) {
   // Undoing all of those moves gives what the tables have.
   claim (@history.earlier.first() else @mill) == old fresh and @saved == old fresh
@@ -447,20 +449,25 @@ pub fn App.reload(edit self, take fresh: Mill, take sheet_file: SheetFile) {
     }
   }
 
-  lost_keys = Set.of(lost.map(name => name_key(name)))
+  in_table = fresh.settings()
+  locked = @locks.keys().sorted().map(at => @mill.streams[at].name)
+  locked_keys = @absent_locks.union(name_keys(locked))
+  lost_keys = name_keys(lost)
   named = Named {
     turned: mill.turned_since(@mill.settings())
       .filter(at => not lost_keys.has(name_key(mill.streams[at].name))),
+    gone_locked: locked.filter(name => not in_table.has(name_key(name))),
     lost_moves: lost,
   }
 
   // A spout that's new starts where the tables have it.
   var earlier = copy @earlier
-  earlier.add_spouts(@saved.settings(), fresh.settings())
+  earlier.add_spouts(@saved.settings(), copy in_table)
   earlier.add_sheet(sheet_file.settings())
 
   self = App {
-    ..App.new(mill, sheet_file, fresh.locks_named_in(@mill, @locks)),
+    ..App.new(mill, sheet_file, fresh.streams_named(locked_keys)),
+    absent_locks: Set.of(locked_keys.keys().filter(key => not in_table.has(key))),
     saved: fresh,
     earlier,
     printed: @printed,
@@ -471,6 +478,8 @@ pub fn App.reload(edit self, take fresh: Mill, take sheet_file: SheetFile) {
 
   if @has_old_sheet() { @notice.add(" {old_sheet}") }
 }
+
+fn name_keys(names: [Text]) -> Set<Text> { Set.of(names.map(name => name_key(name))) }
 
 fn App.point_at(edit self, stream: Size) {
   proved require @mode is :browsing

@@ -256,12 +256,11 @@ pub fn Mill.route_named(self, stream_name: Str, product_name: Str) -> (Size, Lan
   if @streams[stream].reach.has(lane) { (stream, lane) } else { none }
 }
 
-// This mill's streams that have the names, in any case, of those that are locked in another.
-pub fn Mill.locks_named_in(self, other: Mill, locks: Locks) -> Locks {
-  names = Set.of(locks.map(at => name_key(other.streams[at].name)))
+// The streams whose names have these keys.
+pub fn Mill.streams_named(self, keys: Set<Text>) -> Set<Size> {
   var found = Set<Size>()
   for at, stream in @streams {
-    if names.has(name_key(stream.name)) { found.add(at) }
+    if keys.has(name_key(stream.name)) { found.add(at) }
   }
 
   found

@@ -7,6 +7,8 @@ pub data Named {
   not_put_back: List<Size> = [],
   // A reload set these to other lanes than the miller had, apart from those in `lost_moves`.
   turned: List<Size> = [],
+  // It removed these locked streams.
+  gone_locked: List<Text> = [],
   // It couldn't keep these streams' unsaved moves. They go by name, since they may be gone.
   lost_moves: List<Text> = [],
 }
@@ -16,6 +18,7 @@ pub data Listing { start: Text, names: List<Text>, tally: Text = "" }
 
 pub fn Named.listings(self, mill: Mill, locks: Locks) -> List<Listing> {
   locked = @turned.count(at => locks.has(at))
+  gone = @gone_locked.size.with_noun("stream that was locked is", "streams that were locked are")
   all = [
     Listing {
       start: "Couldn't put back {@not_put_back.size}",
@@ -28,6 +31,7 @@ pub fn Named.listings(self, mill: Mill, locks: Locks) -> List<Listing> {
       ),
       tally: if locked > 0 { " ({locked} locked in all)" } else { "" },
     },
+    Listing { start: "{gone} gone", names: @gone_locked },
     Listing {
       start: "These can't go where you had put them",
       names: @lost_moves,
