@@ -1018,3 +1018,19 @@ test "a reload names a locked stream that's gone, and locks it again when it's b
     }
   })
 }
+
+test "a reload names the newer lane that an unsaved move wins over" with scenarios {
+  at_the_sample_mill(() => {
+    running = open_screen(hours: 24)
+    type_and_wait(running, " l\r")
+    newer = with_lane(with_lane(sample_streams, "Sizing 2", "Biscuit"), "Duster", "Clears")
+    write_file("mill/streams.csv", newer)
+    press(running, "w", "Not saved")
+    expect reload_with(running, newer)
+      == "{reloaded} The table turned 1 spout: Duster."
+        + " Your lane was kept for 1 stream: Sizing 2 (the table has Biscuit)."
+    expect screen(running).contains("119,872.80") and screen(running).contains("unsaved")
+    press(running, "w", "Saved the lanes")
+    expect read_file("mill/streams.csv") == with_lane(newer, "Sizing 2", "Bakers")
+  })
+}
