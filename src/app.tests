@@ -125,10 +125,13 @@ fn sentence(start: Str, names: [Text]) -> Text {
 // A model of a reload. Returns the lanes that it should give, and what it should say.
 fn reloaded(mine: Workbook, locked: [Text], saved: Workbook, fresh: Workbook) -> (Workbook, Text) {
   unsaved = mine.streams.filter(row => row_named(saved.streams, row.name)?.lane != row.lane)
-  var expected = copy fresh, turned = List<Text>()
+  var expected = copy fresh, turned = List<Text>(), kept = List<Text>()
   for edit row in expected.streams {
     if row_named(unsaved, row.name) is some(moved) {
       lane = row.reach.first_where(name => is_alike(name, moved.lane)) else continue
+      is_newer =
+        row_named(saved.streams, row.name) is some(was) and not is_alike(was.lane, row.lane)
+      if is_newer and row.lane != lane { kept.push("{row.name} (the table has {row.lane})") }
       row.lane = lane
     } else if row_named(mine.streams, row.name) is some(had) and not is_alike(had.lane, row.lane) {
       is_locked = locked.any(name => is_alike(name, row.name))
@@ -148,6 +151,7 @@ fn reloaded(mine: Workbook, locked: [Text], saved: Workbook, fresh: Workbook) ->
   said = "Reloaded the tables."
     + sentence("The table turned {turned.size.with_noun("spout", "spouts")}", turned)
     + sentence("{were_locked} gone", gone)
+    + sentence("Your lane was kept for {kept.size.with_noun("stream", "streams")}", kept)
     + sentence("These can't go where you had put them", lost.map(row => row.name))
   (expected, said)
 }
