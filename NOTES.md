@@ -24,7 +24,7 @@ None.
 13. A plan that's called best possible is the best.
 14. `g` changes no figure, and one `u` gives back exactly the arrangement that it changed.
 15. The screen never says that I'm back at the sheet's settings unless every stream is.
-16. A reload never turns a spout or removes a locked stream without saying so.
+16. A reload never turns a spout, overrides a newer lane or removes a locked stream without saying so.
 
 ## Other rules
 - A grade that's within its limits but short of its order is protected. A suggestion or a plan keeps
@@ -65,6 +65,7 @@ None.
 - Reloading makes the unsaved moves again by name, in any case, lists any that it can't, and forgets
   the rest of the undo history. An unsaved move wins over a newer lane in the table. A swap counts as
   two moves, and a plan or a `g` as one for each turn, so some may be kept without the others.
+- If the grade that an unsaved move came from is renamed, that's a newer lane in the table.
 - If a reload's names don't all fit, its lists share the room evenly. A list that's cut short still
   says how many it has, and how many of the turned spouts are locked.
 - A table may be a symbolic link only to a file in the mill's folder, and nothing is saved or printed

@@ -135,7 +135,7 @@ pub fn App.new(
 
 // The notice, with as many of its streams' names as fit.
 pub fn App.fitted_notice(self, fits: fn(Str) -> Bool) -> Text {
-  notice.fitted(@notice, @named.listings(@mill, @locks), fits)
+  notice.fitted(@notice, @named.listings(@saved, @locks), fits)
 }
 
 // The stream under the cursor, or none if its lane is empty. In a lane with too few streams it's
@@ -457,6 +457,8 @@ pub fn App.reload(edit self, take fresh: Mill, take sheet_file: SheetFile) {
     turned: mill.turned_since(@mill.settings())
       .filter(at => not lost_keys.has(name_key(mill.streams[at].name))),
     gone_locked: locked.filter(name => not in_table.has(name_key(name))),
+    overridden: fresh.turned_since(@saved.settings())
+      .filter(at => fresh.streams[at].lane != mill.streams[at].lane),
     lost_moves: lost,
   }
 

@@ -1,5 +1,6 @@
 // The sentences of a notice that name streams, and how they share the room on the screen.
 import ./mill { Locks, Mill }
+import ./wording { lane_of }
 
 // The streams that the miller has to be told of, each list in its table's order.
 pub data Named {
@@ -9,6 +10,8 @@ pub data Named {
   turned: List<Size> = [],
   // It removed these locked streams.
   gone_locked: List<Text> = [],
+  // It kept these streams' unsaved moves over newer lanes in the table.
+  overridden: List<Size> = [],
   // It couldn't keep these streams' unsaved moves. They go by name, since they may be gone.
   lost_moves: List<Text> = [],
 }
@@ -16,6 +19,7 @@ pub data Named {
 // A sentence that ends in names. `tally` follows them if any are left out.
 pub data Listing { start: Text, names: List<Text>, tally: Text = "" }
 
+// `mill` has the lanes as the table does.
 pub fn Named.listings(self, mill: Mill, locks: Locks) -> List<Listing> {
   locked = @turned.count(at => locks.has(at))
   gone = @gone_locked.size.with_noun("stream that was locked is", "streams that were locked are")
@@ -32,6 +36,10 @@ pub fn Named.listings(self, mill: Mill, locks: Locks) -> List<Listing> {
       tally: if locked > 0 { " ({locked} locked in all)" } else { "" },
     },
     Listing { start: "{gone} gone", names: @gone_locked },
+    Listing {
+      start: "Your lane was kept for {@overridden.size.with_noun("stream", "streams")}",
+      names: @overridden.map(at => "{mill.streams[at].name} (the table has {lane_of(mill, at)})"),
+    },
     Listing {
       start: "These can't go where you had put them",
       names: @lost_moves,

@@ -289,6 +289,35 @@ test "a long list of moves that a reload lost leaves the lanes in sight" {
   expect screen.contains(" more (200 in all).") and screen.contains("Value 5,000.00")
 }
 
+test "a reload's notices all fit a standard screen, each with its count and its first names" {
+  suffix = each("", "x".repeat(500))
+  mill = mill_with(List.filled_by(200, at => stream("N{at}{suffix}", 10, 11, 0.4, white)))
+  var printed = copy mill
+  printed.arrange(List.filled(100, white) + List.filled(100, feed))
+  locks = Set.of(List.filled_by(53, at => Size(99 - at)))
+  var state = App.new(mill, :holds(Frozen.of(Sheet.of(printed))), locks)
+  state.go_back()
+
+  // Of each fifty, the first are turned, the second gone, the third kept and the last lost.
+  rows = mill.streams.map(row => Stream { ..row, lane: brown })
+  short_of_reach = rows[150..].map(row => Stream { ..row, reach: [brown] })
+  state.reload(mill_with(rows[..50] + rows[100..150] + short_of_reach), state.sheet_file)
+
+  screen = squeezed(frame_after(edit state, "")).replace("\n", " ")
+  for (start, first) in [
+    ("The table turned 50 spouts", "N0, N1,"),
+    ("50 streams that were locked are gone", "N50, N51,"),
+    ("Your lane was kept for 50 streams", "N100 (the table has Brown)"),
+    ("These can't go where you had put them", "N150, N151,"),
+  ] {
+    expect screen.contains(if suffix.is_empty() { "{start}: {first}" } else { start })
+  }
+
+  for text in [app.old_sheet, "(3 locked in all).", "(50 in all).", "Value 2,000.00", "q quit"] {
+    expect screen.contains(text)
+  }
+}
+
 test "the keys and the help fit a standard screen, and no key acts behind the help" {
   expect screen_after("")
     .contains("space pick up s suggest g go back u undo p print w save r reload ? help\nq quit")

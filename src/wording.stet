@@ -25,7 +25,7 @@ pub fn went_back(turned: Size, left: Size) -> Text {
   "Every stream is already as on the sheet."
 }
 
-fn lane_of(mill: Mill, at: Size) -> Str { mill.products[mill.streams[at].lane].name }
+pub fn lane_of(mill: Mill, at: Size) -> Str { mill.products[mill.streams[at].lane].name }
 
 pub fn change(mill: Mill, proposed: Change) -> Text {
   match proposed {
