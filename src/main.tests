@@ -1034,3 +1034,39 @@ test "a reload names the newer lane that an unsaved move wins over" with scenari
     expect read_file("mill/streams.csv") == with_lane(newer, "Sizing 2", "Bakers")
   })
 }
+
+const cannot_tell = "Can't tell which setting is meant"
+
+test "g refuses a file with two sheets, and the first still gives its marks" with scenarios {
+  at_the_sample_mill(() => {
+    leave(open_screen(hours: 24), "p\x1bb2\rwqy")
+    write_file("mill/spouts.txt", sheet_text() + run_command("mill --print").stdout)
+
+    running = open_screen(hours: 24)
+    expect screen(running).contains(out_of_date)
+    press(running, "g", cannot_tell)
+    expect screen(running).contains("Day's value 121,032.00")
+    press(running, "u", "There's nothing to undo.")
+    press(running, "p", "Written to spouts.txt")
+    expect marks_on(sheet_text())
+      == ["Break 5 120 Clears <- TURN from Feed", "Grader 2 210 Bakers <- TURN from Clears"]
+    press(running, "\x1bg", "Every stream is already as on the sheet.")
+  })
+}
+
+test "g refuses a sheet that lists a spout twice, but not one with a note" with scenarios {
+  at_the_sample_mill(() => {
+    running = open_screen(hours: 24)
+    type_and_wait(running, "p\x1b")
+    bran = "Bran      2,050  Feed\n"
+    write_file("mill/spouts.txt", sheet_text().replace(bran, "{bran}Grader 1    380  Patent\n"))
+    press(running, "r", out_of_date)
+    press(running, "g", cannot_tell)
+    expect screen(running).contains("Day's value 119,894.40")
+
+    type_and_wait(running, "p\x1b")
+    expect marks_on(sheet_text()) == ["Grader 1 380 Bakers <- TURN from Patent"]
+    write_file("mill/spouts.txt", "{sheet_text()}Sifter 3 is down.\n")
+    press(running, "rg", "Every stream is already as on the sheet.")
+  })
+}
