@@ -25,6 +25,7 @@ None.
 14. `g` changes no figure, and one `u` gives back exactly the arrangement that it changed.
 15. The screen never says that I'm back at the sheet's settings unless every stream is.
 16. A reload never turns a spout, overrides a newer lane or removes a locked stream without saying so.
+17. `g` never chooses between two settings for one spout.
 
 ## Other rules
 - A grade that's within its limits but short of its order is protected. A suggestion or a plan keeps
@@ -76,7 +77,11 @@ None.
 - A spout that one reload removes and another adds again keeps its earlier settings, and gains one.
 - If a grade with no flour is named exactly like another grade with a mark, such as
   `White   <- TURN from Feed`, an old sheet can mean either. It's read as the mark.
-- If a sheet has been edited to list a spout twice, the later row counts.
+- `g` refuses two sheets, or two rows for a spout, even if they agree. A second title or time counts
+  as a second sheet. A line anywhere counts as a row if it's laid out like one, if it's just a spout
+  and a lane, or if it begins with a spout, a figure and a lane. Any other line is a note.
+- For marks, such a file gives the settings of its first sheet, if that can be read whole. Of two
+  rows in its table, the later counts.
 - spouts.txt is out of date when it differs, apart from its time, its marks and its line endings,
   from what `p` would print now, so one for other `--hours` is too. So is one that can't be read as a
   whole sheet, and that gives no earlier settings.

@@ -101,6 +101,10 @@ pub type App {
     @earlier.sheets.last() is some(last) and last.value == found.value.settings
   }
 
+  claim if @sheet_file is :doubled(found) {
+    @earlier.sheets.last() is some(last) and last.value == found.value
+  }
+
   claim every method { @earlier.keeps_sheets_of(old @earlier) }
 
 spec fn can_hold(mill: Mill, hold: Hold, lane: Lane) -> Bool {
@@ -322,9 +326,15 @@ pub fn App.go_back(edit self) {
       }
   }
 
-  if @sheet_file is :missing { return @notice.add("There's no sheet to go back to.") }
-  :holds(found) =
-    @sheet_file else return @notice.add("Can't go back: spouts.txt can't be read as a whole sheet.")
+  found = match @sheet_file {
+    :holds(whole) => whole
+    :missing => return @notice.add("There's no sheet to go back to.")
+    :unreadable | :not_a_sheet =>
+      return @notice.add("Can't go back: spouts.txt can't be read as a whole sheet.")
+    :doubled(_) => return @notice.add(
+      "Can't tell which setting is meant: spouts.txt has more than one sheet, or a spout twice."
+    )
+  }
 
   outcome = @mill.set_to(found.value.settings, @locks)
   turned = @mill.turned_in(outcome)
@@ -384,7 +394,7 @@ pub fn App.mark_save_failed(edit self, is_in_table: Bool) {
 pub fn App.has_old_sheet(self) -> Bool {
   match @sheet_file {
     :missing => false
-    :unreadable | :not_a_sheet => true
+    :unreadable | :not_a_sheet | :doubled(_) => true
     :holds(found) => found.value.body != Sheet.of(@mill).body
   }
 }

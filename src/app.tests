@@ -344,9 +344,14 @@ test "a name's case, a spout that's gone and a lock in the right lane don't stop
 
 test "once the sheet is found to be gone or spoiled, going back doesn't use an older one" {
   var state = App.new(small_mill(), sheet_of(small_mill().after(:move(1, white))))
-  found = each(SheetFile.missing, :unreadable, :not_a_sheet)
+  (found, reason) = each(
+    (SheetFile.missing, "no sheet"),
+    (SheetFile.unreadable, "can't be read"),
+    (SheetFile.not_a_sheet, "can't be read"),
+    (SheetFile.doubled(Frozen.of(state.sheet_file.settings())), "Can't tell"),
+  )
   if each(false, true) { state.reload(small_mill(), found) } else { state.mark_print_failed(found) }
   state.go_back()
   expect state.mill == small_mill()
-  expect state.notice.contains(if found is :missing { "no sheet" } else { "can't be read" })
+  expect state.notice.contains(reason)
 }

@@ -75,11 +75,7 @@ pub fn read_sheet(folder: Path) -> SheetFile {
     return :unreadable
   }
 
-  if bytes.utf8() is some(page) and sheet.read(page) is some(found) {
-    return :holds(Frozen.of(found))
-  }
-
-  :not_a_sheet
+  if bytes.utf8() is some(page) { SheetFile.of(page) } else { :not_a_sheet }
 }
 
 pub fn write_sheet(folder: Path, page: Str) {

@@ -21,10 +21,27 @@ pub fn Sheet.of(mill: Mill) -> Sheet {
 }
 
 // What's in spouts.txt. A sheet is frozen because the interface's state is copied at every key.
-pub type SheetFile = missing | unreadable | not_a_sheet | holds(Frozen<Sheet>)
+pub type SheetFile =
+  | missing
+  | unreadable
+  | not_a_sheet
+  // It has more than one sheet, or lists a spout twice. Its settings are only for marks.
+  | doubled(Frozen<Settings>)
+  | holds(Frozen<Sheet>)
 
+pub fn SheetFile.of(page: Str) -> SheetFile {
+  found = read(page)
+  if is_doubled(page) { return :doubled(Frozen.of(found?.settings else Map())) }
+  if found is some(whole) { :holds(Frozen.of(whole)) } else { :not_a_sheet }
+}
+
+// What the file adds to the earlier settings.
 pub fn SheetFile.settings(self) -> Settings {
-  if self is :holds(found) { found.value.settings } else { Map() }
+  match self {
+    :holds(found) => found.value.settings
+    :doubled(found) => found.value
+    :missing | :unreadable | :not_a_sheet => Map()
+  }
 }
 
 pub fn settings(mill: Mill, earlier: Earlier, printed_at: Str) -> Text {
@@ -86,13 +103,11 @@ fn products(mill: Mill) -> Text {
 
 // Reads what `settings` wrote, or returns none if this isn't a whole sheet. A name may have spaces,
 // figures or a mark's own words in it, so the tables are cut by the widths of their columns.
-pub fn read(page: Str) -> Sheet? {
+fn read(page: Str) -> Sheet? {
   lines = page.lines()
   paragraphs = lines.split_where(line => line.is_empty())
   [first, time] = paragraphs[0] else return none
-  if first != title or not time.starts_with("Printed ") or not time.ends_with(after_time) {
-    return none
-  }
+  if first != title or not is_time(time) { return none }
 
   at = try paragraphs.find_where(rows => rows.first() is some(row) and row.starts_with("Spout"))
   [spout_table, products_part, [value, ..], ..] = paragraphs[at..] else return none
@@ -107,21 +122,31 @@ pub fn read(page: Str) -> Sheet? {
   }
 }
 
+fn is_time(line: Str) -> Bool { line.starts_with("Printed ") and line.ends_with(after_time) }
+
 // `start` is a row's first two cells, which are a name and a figure, and `rest` is the others.
 data Row { start: Text, rest: Text }
 
 fn Row.name(self) -> Text { @start.cut_last(' ').0.trim_end() }
 
-// Returns the rows below the headings. Each figure ends in the same column as its heading.
+// Returns the rows below the headings.
 fn read_table(lines: [Str], figure_heading: Str) -> List<Row>? {
-  (before, some(_)) = (try lines.first()).cut_text(figure_heading) else return none
+  column = try figure_column(try lines.first(), figure_heading)
   var rows = List<Row>()
-  for line in lines[1..] {
-    (start, rest) = cut_at_column(line, before.size + figure_heading.size)
-    rows.push(Row { start, rest: try rest.strip_prefix(gap) })
-  }
+  for line in lines[1..] { rows.push(try read_row(line, column)) }
 
   rows
+}
+
+// Each figure ends in the same column as its heading.
+fn figure_column(headings: Str, figure_heading: Str) -> Int? {
+  (before, some(_)) = headings.cut_text(figure_heading) else return none
+  before.size + figure_heading.size
+}
+
+fn read_row(line: Str, column: Int) -> Row? {
+  (start, rest) = cut_at_column(line, column)
+  Row { start, rest: try rest.strip_prefix(gap) }
 }
 
 // Returns the spouts' rows without their marks. The marks have no heading, so the lanes' column is
@@ -160,4 +185,65 @@ fn without_marks(rows: [Row], lane_width: Int, lanes: Set<Text>) -> List<Row>? {
 fn cut_at_column(line: Str, column: Int) -> (Str, Str) {
   at = unicode.truncate(line, column, ellipsis: "").size
   (line[..at], line[at..])
+}
+
+// Returns whether the page has more than one sheet, or lists a spout twice. It needn't be a whole
+// sheet, since a row that's added by hand may be anywhere, and out of line.
+fn is_doubled(page: Str) -> Bool {
+  var lines =
+    page.lines().filter(line => not (line.starts_with("WARNING: ") and line.ends_with(".")))
+  lanes = remove_products(edit lines)
+  column = figure_column(lines.first_where(line => line.starts_with("Spout")) else "", "kg/h")
+
+  var spouts = Set<Text>(), others = List<Str>()
+  for line in lines {
+    if column is some(end)
+        and read_row(line, end) is some(row)
+        and is_figure(last_word(row.start)) {
+      if not spouts.add(name_key(row.name())) { return true }
+    } else {
+      others.push(line.trim())
+    }
+  }
+
+  names = spouts.map(name => as_typed(name))
+  others.count(line => line.trim_prefix("\u{feff}") == title) > 1
+    or others.count(is_time) > 1
+    or others.any(line => is_typed_row(as_typed(line.cut_text(mark).0), names, lanes))
+}
+
+// Removes the products' rows, since a product may have a spout's name. Returns their names, as
+// typed.
+fn remove_products(edit lines: List<Str>) -> List<Text> {
+  at = lines.find_where(line => as_typed(line).starts_with("product protein limits")) else return []
+  column = figure_column(lines[at], "Protein") else return []
+  var names = List<Text>(), is_in_table = true
+  for line in lines.split_off(at + 1) {
+    if line.is_empty() { is_in_table = false }
+    if is_in_table and read_row(line, column) is some(row) and is_figure(last_word(row.rest)) {
+      names.push(as_typed(row.name()))
+    } else {
+      lines.push(line)
+    }
+  }
+
+  names
+}
+
+// Returns whether the line is a spout and a lane, or begins with a spout, a flow and a lane.
+fn is_typed_row(line: Str, spouts: [Text], lanes: [Text]) -> Bool {
+  spouts.any(spout => {
+    rest = line.strip_prefix(spout) else return false
+    (flow, some(setting)) = rest.cut(' ') else return false
+    lanes.any(lane => rest == lane or (is_figure(flow) and setting.starts_with(lane)))
+  })
+}
+
+// The text without its case or its spacing: one space follows each word.
+fn as_typed(text: Str) -> Text { name_key(text).words().map(word => "{word} ").join("") }
+
+fn last_word(text: Str) -> Str { text.cut_last(' ').1 else text }
+
+fn is_figure(word: Str) -> Bool {
+  not word.is_empty() and word.bytes.all(byte => byte is '0'..='9' | ',' | '.')
 }

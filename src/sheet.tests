@@ -134,6 +134,17 @@ test "a sheet reads back without its time and its marks, whatever its names" (
   opening = mill_named(sketch, grades, streams)
   mill = rearranged(opening, picks)
   expect read(page_of(mill, opening)) == Sheet.of(mill) or has_idle_lookalike(mill)
+  expect not is_doubled(page_of(mill, opening))
+}
+
+test "a stream that's named like a grade, another's row or the title isn't listed twice" {
+  name = each("Bran", "Fine wheat", title)
+  var mill = Mill.new([Product { name, price: 500 }], "Feed", 200, 10)
+  for spout in [Text(name), each("Other", "{name} 100 {name}", "{name.replace(" ", "  ")}.")] {
+    mill.add_stream(Stream { ..examples.stream(spout, 100, 11, 0.4, 0), reach: [0] })
+  }
+
+  expect SheetFile.of(page_of(mill, mill)) is :holds(_)
 }
 
 // Two streams of this flow, in a mill whose second grade is named like the first with a mark.
