@@ -20,11 +20,11 @@ const always_followed = 60
 
 // Flour in a lane: a day's centigrams, and how far it's inside each of the grade's four limits,
 // weighted by flow. Unlike averages, these add up, so each stream's part in them stands alone.
-data Load { weight: i128 = 0, margins: [i128; 4] = [0; 4] }
+data Load { weight: Int = 0, margins: [i128; 4] = [0; 4] }
 
 fn Load.of(blend: Blend, grade: Product, hours: Hours) -> Load {
   Load {
-    weight: blend.day_weight(hours),
+    weight: Int(blend.day_weight(hours)),
     margins: [
       blend.protein - blend.flow * grade.protein.low.units,
       blend.flow * grade.protein.high.units - blend.protein,
@@ -38,7 +38,7 @@ fn Load.is_within_limits(self) -> Bool { @margins.all(margin => margin >= 0) }
 
 // Adds another load, with each of its figures put through `part`.
 inline fn Load.add(edit self, other: Load, part: fn(i128) -> i128) {
-  @weight += part(other.weight)
+  @weight += Int(part(other.weight))
   for at in 0..4 { @margins[at] += part(other.margins[at]) }
 }
 
@@ -53,10 +53,10 @@ fn Load.has_room_for(self, stream: Load) -> Bool {
 
 // What a lane is judged by. `protected` is the centigrams of its order that it has to go on filling
 // within its limits, or none if it's outside them in the accepted arrangement.
-data Goal { price: i128, ordered: i128, protected: i128? }
+data Goal { price: Int, ordered: Int, protected: Int? }
 
 // The centigrams of its order that a lane leaves unfilled, or none if its grade is harmed.
-fn Goal.unfilled(self, weight: i128, is_within_limits: Bool) -> i128? {
+fn Goal.unfilled(self, weight: Int, is_within_limits: Bool) -> Int? {
   if @protected is some(least) and (weight < least or not is_within_limits) { return none }
   if is_within_limits { max(@ordered - weight, 0) } else { @ordered }
 }
@@ -101,12 +101,34 @@ fn route(mill: Mill, stream: Size, lane: Lane) -> Route {
   Route { lane, load: Load.of(mill.streams[stream].blend(), mill.products[lane], mill.hours) }
 }
 
+// What some spouts that are at home could do: how far each lane's figures could rise, if every
+// spout were set to suit that figure alone.
+data Leeway { rises: List<Load>, route_count: Int }
+
+// The leeway of each spout together with those after it.
+fn leeways_of(spouts: [Spout], lane_count: Size) -> List<Leeway> {
+  var total = Leeway { rises: List.filled(lane_count, Load {}), route_count: 0 }
+  var leeways = List<Leeway>()
+  for spout in reverse spouts {
+    total.rises[spout.home().lane].add(spout.home().load, figure => max(-figure, 0))
+    for other in spout.others() {
+      total.rises[other.lane].add(other.load, figure => max(figure, 0))
+    }
+
+    total.route_count += spout.routes.size
+    leeways.push(total)
+  }
+
+  leeways.reverse()
+  leeways
+}
+
 // The centigrams unfilled, minus the day's value, and the spouts turned. The lowest is the best.
 type Rank = (i128, i128, Int)
 
 type Search {
   goals: List<Goal>,
-  feed_price: i128,
+  feed_price: Int,
   most_turns: Int,
   // The arrangement that's being tried: each stream's lane, and each lane's load.
   lanes: List<Lane>,
@@ -121,8 +143,8 @@ fn Search.new(mill: Mill, most_turns: Int) -> Search {
   var goals = List<Goal>(), loads = List<Load>()
   for lane, grade in mill.products {
     load = Load.of(mill.blends[lane], grade, mill.hours)
-    ordered = grade.ordered_weight()
-    protected: i128? = if load.is_within_limits() { min(load.weight, ordered) } else { none }
+    ordered = Int(grade.ordered_weight())
+    protected: Int? = if load.is_within_limits() { min(load.weight, ordered) } else { none }
     goals.push(Goal { price: grade.price.units, ordered, protected })
     loads.push(load)
   }
@@ -145,7 +167,7 @@ fn Search.consider(edit self) {
   for lane, load in @loads {
     is_within_limits = load.is_within_limits()
     unfilled += @goals[lane].unfilled(load.weight, is_within_limits) else return
-    value += load.weight * if is_within_limits { @goals[lane].price } else { @feed_price }
+    value += i128(load.weight) * if is_within_limits { @goals[lane].price } else { @feed_price }
   }
 
   rank: Rank = (unfilled, -value, @turns)
@@ -159,29 +181,26 @@ fn Search.consider(edit self) {
 
 // No harmless arrangement that comes from turning one or more of these spouts, which are at home,
 // ranks better than this. It's none if they're all known to do harm.
-fn Search.bound(self, open: [Spout]) -> Rank? {
-  // The highest that each figure could be, if every spout were set to suit that one alone.
+fn Search.bound(self, open: [Spout], leeway: Leeway) -> Rank? {
+  // The highest that each figure could be.
   var highest = copy @loads
-  for spout in open {
-    highest[spout.home().lane].add(spout.home().load, figure => max(-figure, 0))
-    for other in spout.others() {
-      highest[other.lane].add(other.load, figure => max(figure, 0))
-    }
-  }
+  for lane, rise in leeway.rises { highest[lane].add(rise, figure => figure) }
 
   // The most that each lane could pay. A grade that's cheaper than feed pays more if it's off spec.
-  var prices = List<i128>(), value: i128 = 0
+  var prices = List<Int>(), value: i128 = 0
+  prices.reserve(@goals.size)
   for lane, goal in @goals {
     off_spec = if goal.protected is none { @feed_price } else { 0 }
     prices.push(if highest[lane].is_within_limits() { max(goal.price, off_spec) } else { off_spec })
-    value += @loads[lane].weight * prices[lane]
+    value += i128(@loads[lane].weight) * prices[lane]
   }
 
   // Each stream goes where it's paid the most. In a lane that it would be sure to spoil, it fills
   // no order and earns the price of feed, unless that lane is protected, when it can't go there.
   var gains = List<i128>()
+  gains.reserve(open.size)
   for spout in open {
-    var most: i128? = none
+    var most: Int? = none
     for Route { lane, load } in spout.routes {
       var price = prices[lane]
       if not highest[lane].has_room_for(load) {
@@ -193,7 +212,7 @@ fn Search.bound(self, open: [Spout]) -> Rank? {
       most = max(most else price, price)
     }
 
-    gain = spout.home().load.weight * (try most - prices[spout.home().lane])
+    gain = i128(spout.home().load.weight) * (try most - prices[spout.home().lane])
     if gain > 0 { gains.push(gain) } else { value += gain }
   }
 
@@ -214,17 +233,21 @@ fn Search.bound(self, open: [Spout]) -> Rank? {
 // arrangement at most once, by turning its spouts in this list's order. Returns false if it gave
 // up, because the work done had reached `stop_at`.
 fn Search.explore(edit self, open: [Spout], stop_at: Int?) -> Bool {
+  @branch(open, leeways_of(open, @loads.size), stop_at)
+}
+
+fn Search.branch(edit self, open: [Spout], leeways: [Leeway], stop_at: Int?) -> Bool {
   @consider()
   if @turns >= @most_turns { return true }
   for at, spout in open {
     if stop_at is some(most) and @work_done >= most { return false }
-    @work_done += @loads.size + open[at..].sum(later => later.routes.size)
-    bound = @bound(open[at..]) else break
+    @work_done += @loads.size + leeways[at].route_count
+    bound = @bound(open[at..], leeways[at]) else break
     if @best_rank is some(so_far) and so_far < bound { break }
 
     for other in spout.others() {
       @shift(spout, spout.home(), other)
-      is_finished = @explore(open[at + 1..], stop_at)
+      is_finished = @branch(open[at + 1..], leeways[at + 1..], stop_at)
       @shift(spout, other, spout.home())
       if not is_finished { return false }
     }
