@@ -9,11 +9,16 @@ import extra/tui
 const grades: [u8] = embed "../sample/grades.csv"
 const streams: [u8] = embed "../sample/streams.csv"
 
-// Plays the program's output on `screen`, which is a terminal emulator, until that shows `text`.
+const end_of_frame = "\x1b[?2026l"
+
+// Plays the program's output on `screen`, which is a terminal emulator, a whole frame at a time
+// until that shows `text`.
 fn wait_for(terminal: net.Conn, edit screen: tui.Pane, text: Str) {
+  var frames = List<u8>()
   while not screen.frame(0).text().contains(text) {
     output = tasks.limit_waits(10s, () => terminal.next()) catch _ { none }
-    _ = screen.push(output else panic("it didn't show {text}, but {screen.frame(0).text()}"))
+    frames.extend(output else panic("it didn't show {text}, but {screen.frame(0).text()}"))
+    if frames.ends_with(end_of_frame) { _ = screen.push(replace(edit frames, [])) }
   }
 }
 
@@ -21,6 +26,11 @@ fn wait_for(terminal: net.Conn, edit screen: tui.Pane, text: Str) {
 // shows the step before's text. Then it types `last_keys`, which should end the program. No step
 // may take longer than `time_limit`.
 fn play(steps: [(Str, Str)], last_keys: Str, time_limit: Duration = 1m) {
+  _ = screens_of(steps, last_keys, time_limit)
+}
+
+// Does the same, and returns the screen after each step.
+fn screens_of(steps: [(Str, Str)], last_keys: Str, time_limit: Duration) -> List<Text> {
   program = settings.program("PROGRAM") else panic("PROGRAM isn't set")
   options = exec.Start {
     input: :terminal,
@@ -32,13 +42,14 @@ fn play(steps: [(Str, Str)], last_keys: Str, time_limit: Duration = 1m) {
 
   :started(child) = exec.start("{program} .", options) else panic("it didn't start")
   terminal = Exec.stream(child, :input) else panic("it has no terminal")
-  var screen = tui.Pane.new(80, 24, 0)
+  var screen = tui.Pane.new(80, 24, 0), screens = List<Text>()
   for (keys, text) in steps {
     start = Clock.monotonic()
     terminal.add(keys.bytes)
     wait_for(terminal, edit screen, text)
     took = Clock.monotonic() - start
     if took > time_limit { panic("it took {took} to show {text}") }
+    screens.push(screen.frame(0).text())
   }
 
   terminal.add(last_keys.bytes)
@@ -46,6 +57,7 @@ fn play(steps: [(Str, Str)], last_keys: Str, time_limit: Duration = 1m) {
   // Read to the end, since it can't end while the terminal's buffer is full.
   while tasks.limit_waits(10s, () => terminal.next()) is not none {}
   if not exec.wait_for_end(child) is :exited(0) { panic("it didn't end cleanly") }
+  screens
 }
 
 fn check_file(path: Path, text: Str) {
@@ -131,10 +143,61 @@ fn plans_in_time() {
   }
 }
 
+fn figure_before(screen: Str, words: Str) -> F64 {
+  figure = screen.cut_text(words).0.words().last() else panic("nothing comes before {words}")
+  figure.replace(",", "").to_float() else panic("no figure comes before {words} in {screen}")
+}
+
+// The tonnes that the plan on the screen leaves unfilled, minus its value, and its turns.
+fn rank_of(screen: Str) -> (F64, F64, F64) {
+  (
+    figure_before(screen, " t afterwards"),
+    -figure_before(screen, " ("),
+    figure_before(screen, " turn"),
+  )
+}
+
+// The sample's streams twice over, with orders that are hard to fill.
+fn more_turns_are_no_worse() {
+  var grade_rows = grades.utf8_lossy()
+  for (was, now) in [(70, 180), (75, 165), (20, 50), (18, 45)] {
+    grade_rows = grade_rows.replace(",{was}\n", ",{now}\n")
+  }
+
+  stream_rows = streams.utf8_lossy()
+  copies = stream_rows.lines()[1..].map(row => {
+    name = row.cut(',').0
+    "{name} B{row[name.size..]}\n"
+  })
+
+  io.save("grades.csv", grade_rows)
+  io.save("streams.csv", stream_rows + copies.join(""))
+
+  limits = List.filled_by(9, at => "limit {at + 1}")
+  var steps: List<(Str, Str)> = [("", "quit"), ("b", "no limit")]
+  for limit in limits { steps.push((limit.last_bytes(1), limit)) }
+  steps.push(("0", "no limit"))
+  screens = screens_of(steps, "\x1bq", 3s)
+
+  ranks = screens[2..].map(screen => rank_of(screen))
+  if ranks[..3] != [(15.5, -240_652.8, 1.0), (12.7, -240_091.2, 2.0), (7.4, -241_838.4, 3.0)]
+      or not screens[2..5].all(screen => screen.contains("best possible")) {
+    panic("the first three limits aren't settled: {ranks}")
+  }
+
+  for at in 1..ranks.size {
+    if ranks[at - 1] < ranks[at] { panic("a higher limit gave a worse plan: {ranks}") }
+  }
+
+  if ranks[9].0 > 0.5 { panic("no limit leaves {ranks[9].0} t unfilled") }
+  if screens[1] != screens[11] { panic("b gave another plan after the limits") }
+}
+
 fn main() {
   sample_mill()
   io.remove("spouts.txt")
   huge_mill()
   io.remove("spouts.txt")
   plans_in_time()
+  more_turns_are_no_worse()
 }
