@@ -1,5 +1,5 @@
 import ./examples { brown, feed, mill_with, random_mill, small_mill, stream, white, worth }
-import ./mill { Stream }
+import ./mill { Lane, Stream }
 import ./tables
 import ./units { TenThousandths }
 import ./wording
@@ -114,6 +114,26 @@ test "a large mill's plan passes the check, however soon the search gives up" (
   mill = random_mill(seed, streams: 70, grades: 6, most_reach: 5)
   found = best(mill, Set.of([0, 7, 30]), if limit < 10 { limit + 1 } else { none }, work)
   expect found.outcome.value.unfilled() <= mill.unfilled()
+}
+
+// The lowest is the best.
+fn rank_of(mill: Mill, found: Plan) -> (i128, i128, Size, List<Lane>) {
+  after = found.outcome.value
+  (after.unfilled(), -after.day_value(), mill.turned_in(after).size, after.lanes())
+}
+
+test "raising or lifting the limit never gives a plan that ranks lower, wherever searches give up" (
+  seed: u32,
+  size: u8,
+  work: u16,
+  locked: [u8; 2],
+) {
+  streams = 12 + Int(size) % 60
+  mill = random_mill(seed, streams, grades: 6, most_reach: 5)
+  locks = Set.of(locked.map(at => Size(at % streams)))
+  limits: [Limit; 10] = [1, 2, 3, 4, 5, 6, 7, 8, 9, none]
+  ranks = limits.map(limit => rank_of(mill, best(mill, locks, limit, work)))
+  for at in 1..ranks.size { expect ranks[at] <= ranks[at - 1] }
 }
 
 test "a search that gives up says best found, and doesn't call the arrangement the best" {
