@@ -26,6 +26,7 @@ None.
 15. The screen never says that I'm back at the sheet's settings unless every stream is.
 16. A reload never turns a spout, overrides a newer lane or removes a locked stream without saying so.
 17. `g` never chooses between two settings for one spout.
+18. Raising or lifting the limit on turns never gives a plan that ranks lower.
 
 ## Other rules
 - A grade that's within its limits but short of its order is protected. A suggestion or a plan keeps

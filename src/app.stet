@@ -9,7 +9,8 @@ import ./mill {
   turns_into,
 }
 import ./notice { Named }
-import ./plan { Limit, Plan }
+import ./plan { Plan }
+import ./search { Limit }
 import ./sheet { Sheet, SheetFile }
 import ./wording
 

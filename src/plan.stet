@@ -2,10 +2,7 @@
 // here.
 import ./advice { harms_no_grade }
 import ./mill { Locks, Mill, earnings, has_same_figures, keeps_locks, shortfall, turn_count }
-import ./search
-
-// The most spouts that a plan may turn, if there's a limit.
-pub type Limit = Size?
+import ./search { Limit }
 
 pub type Plan {
   // The mill as the plan would leave it. It's frozen because the state is copied at every key.
@@ -49,7 +46,7 @@ pub fn best(mill: Mill, locks: Locks, limit: Limit, work: Int = search.usual_wor
     uses nothing {
   claim is_sound(mill, locks, limit, result.outcome.value) and result.limit == limit
 
-  found = search.best(mill, locks, limit else mill.streams.size, work)
+  found = search.best(mill, locks, limit, work)
   var outcome = copy mill
   outcome.arrange(found.lanes)
   if not passes_check(mill, locks, limit, outcome) { panic("the search broke a rule of plans") }

@@ -97,8 +97,11 @@ test "the check refuses a locked turn, too many turns, harm, a loss and a needle
   better = small_mill().after(:move(1, white))
   expect passes_check(small_mill(), Set(), 1, better)
   expect not passes_check(small_mill(), Set.of([1]), none, better)
-  expect not passes_check(small_mill(), Set(), 0, better)
   expect not passes_check(better, Set(), none, small_mill())
+
+  two_turns = best(sample(), Set(), 2).outcome.value
+  expect passes_check(sample(), Set(), 2, two_turns)
+  expect not passes_check(sample(), Set(), 1, two_turns)
 
   // This pays, and fills as much in all, but at Brown's expense.
   short = mill_with([stream("C1", 100, 12, 0.4, brown), stream("Idle", 0, 11, 0.4, feed)])
@@ -112,7 +115,7 @@ test "a large mill's plan passes the check, however soon the search gives up" (
   work: u16,
 ) {
   mill = random_mill(seed, streams: 70, grades: 6, most_reach: 5)
-  found = best(mill, Set.of([0, 7, 30]), if limit < 10 { limit + 1 } else { none }, work)
+  found = best(mill, Set.of([0, 7, 30]), if limit < 9 { limit + 1 } else { none }, work)
   expect found.outcome.value.unfilled() <= mill.unfilled()
 }
 

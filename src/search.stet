@@ -6,6 +6,11 @@ import ./mill { Lane, Locks, Mill }
 import ./product { Blend, Product }
 import ./units { Hours }
 
+// The most spouts that a plan may turn, if there's a limit. The miller gives it as one digit.
+pub type Limit = Turns?
+pub type Turns = Int where 1 <= it <= highest_limit
+const highest_limit = 9
+
 // The search counts its work, in lanes and routes looked at, and never reads a clock. So it stops
 // at the same place on any machine.
 pub const usual_work = 20_000_000
@@ -34,7 +39,10 @@ fn Load.of(blend: Blend, grade: Product, hours: Hours) -> Load {
   }
 }
 
-fn Load.is_within_limits(self) -> Bool { @margins.all(margin => margin >= 0) }
+// This and `has_room_for` are where the search spends its time, so they have no loop.
+inline fn Load.is_within_limits(self) -> Bool {
+  @margins[0] >= 0 and @margins[1] >= 0 and @margins[2] >= 0 and @margins[3] >= 0
+}
 
 // Adds another load, with each of its figures put through `part`.
 inline fn Load.add(edit self, other: Load, part: fn(i128) -> i128) {
@@ -43,12 +51,11 @@ inline fn Load.add(edit self, other: Load, part: fn(i128) -> i128) {
 }
 
 // Returns whether a lane whose margins can be at most these could take this stream and pass.
-fn Load.has_room_for(self, stream: Load) -> Bool {
-  for at in 0..4 {
-    if @margins[at] + stream.margins[at] < 0 { return false }
-  }
-
-  true
+inline fn Load.has_room_for(self, stream: Load) -> Bool {
+  @margins[0] + stream.margins[0] >= 0
+    and @margins[1] + stream.margins[1] >= 0
+    and @margins[2] + stream.margins[2] >= 0
+    and @margins[3] + stream.margins[3] >= 0
 }
 
 // What a lane is judged by. `protected` is the centigrams of its order that it has to go on filling
@@ -265,25 +272,28 @@ fn Search.arrange(edit self, spouts: [Spout], lanes: [Lane]) {
 }
 
 // Considers where taking the top suggestion again and again would lead, so that the plan is no
-// worse.
-fn Search.follow_suggestions(edit self, take mill: Mill, locks: Locks, spouts: [Spout], work: Int) {
+// worse. It leaves `mill` where it stopped, for a higher limit to go on from.
+fn Search.follow_suggestions(edit self, edit mill: Mill, locks: Locks, spouts: [Spout], work: Int) {
   size = mill.streams.size
   stop_at = @work_done + work
-  while size <= always_followed or @work_done < stop_at {
+  loop {
+    @arrange(spouts, mill.lanes())
+    if @turns > @most_turns { return }
+    @consider()
+
+    if size > always_followed and @work_done >= stop_at { return }
     top = advice.suggestions(mill, locks).first() else return
     @work_done += 4 * size * (size + mill.products.size)
 
     // allow(slow-guard): it only looks through two spouts' reach.
     mill.apply(top.change)
-    @arrange(spouts, mill.lanes())
-    if @turns > @most_turns { return }
-    @consider()
   }
 }
 
-// Improves on the best so far, by searching one small part of the mill after another.
-fn Search.improve(edit self, spouts: [Spout], work: Int) {
-  var rng = random.new(0)  // The seed is fixed, so that a mill always gets the same plan.
+// Improves on the best so far, by searching one small part of the mill after another. The seed
+// chooses them, so that a mill always gets the same plan.
+fn Search.improve(edit self, spouts: [Spout], work: Int, seed: Int) {
+  var rng = random.new(seed)
   stop_at = @work_done + work
   while @work_done < stop_at {
     part = @choose_part(spouts, edit rng)
@@ -328,15 +338,42 @@ fn Search.choose_part(self, spouts: [Spout], edit rng: random.Rng) -> List<Spout
 // Each stream's lane, and whether the search ruled out anything better.
 pub data Found { lanes: List<Lane>, is_best_possible: Bool }
 
-// Looks for the best arrangement that turns at most this many spouts. `work` is for each of
-// its three stages, and the last two only run if the first gives up.
-pub fn best(mill: Mill, locks: Locks, most_turns: Int, work: Int = usual_work) -> Found {
+// Searches with each limit in turn, from 1 up, and keeps the best so far. No step may depend on
+// `most_turns`: that's why a higher limit comes to each lower one's plan on its way.
+fn climb(mill: Mill, locks: Locks, spouts: [Spout], most_turns: Turns, work: Int) -> Found {
+  var search = Search.new(mill, 0), followed = copy mill, is_settled = true
+  for limit in 1..=most_turns {
+    search.most_turns = limit
+    search.arrange(spouts, mill.lanes())
+
+    // The limits have to share the time. So one only gets a short try if the one below it wasn't
+    // settled, or if those below it took long.
+    allowed = if is_settled and search.work_done < 3 * work { work } else { work / 20 }
+    is_settled = search.explore(spouts, search.work_done + allowed)
+    if not is_settled {
+      search.follow_suggestions(edit followed, locks, spouts, work / 5)
+      search.improve(spouts, work / 5, seed: limit)
+    }
+  }
+
+  Found { lanes: search.best, is_best_possible: is_settled }
+}
+
+// Looks for the best arrangement within the limit. What it finds never ranks below what it would
+// with a lower limit. Each stage of the search is allowed `work`, or a share of it.
+pub fn best(mill: Mill, locks: Locks, limit: Limit, work: Int = usual_work) -> Found {
   spouts = free_spouts(mill, locks)
-  var search = Search.new(mill, most_turns)
-  is_best_possible = search.explore(spouts, if are_few(spouts) { none } else { work })
+  is_small = are_few(spouts)
+  if limit is some(most) and not is_small { return climb(mill, locks, spouts, most, work) }
+
+  // No lower limit can beat the best possible, so they're only tried if this gives up.
+  var search = Search.new(mill, limit else spouts.size), followed = copy mill
+  is_best_possible = search.explore(spouts, if is_small { none } else { work })
   if not is_best_possible {
-    search.follow_suggestions(mill, locks, spouts, work)
-    search.improve(spouts, work)
+    search.follow_suggestions(edit followed, locks, spouts, work)
+    search.improve(spouts, work, seed: 0)
+    search.arrange(spouts, climb(mill, locks, spouts, highest_limit, work).lanes)
+    search.consider()
   }
 
   Found { lanes: search.best, is_best_possible }

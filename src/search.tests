@@ -67,7 +67,7 @@ fn best_within(ranked: [Standing], most_turns: Int) -> List<Lane> {
 }
 
 // These mills are small, so the search has to finish however little work it's allowed.
-fn best_lanes(mill: Mill, locks: Locks, most_turns: Int) -> List<Lane> {
+fn best_lanes(mill: Mill, locks: Locks, most_turns: Turns) -> List<Lane> {
   found = best(mill, locks, most_turns, work: 0)
   expect found.is_best_possible
   found.lanes
@@ -131,7 +131,7 @@ test "with sixty streams, giving up at once is still no worse than taking every 
 ) {
   mill = random_mill(seed, streams: 60, grades: 8, most_reach: 4)
   locks = Set.of(locked.map(at => Size(at)))
-  found = standing(mill, best(mill, locks, 60, work: 0).lanes) else panic("it does harm")
+  found = standing(mill, best(mill, locks, none, work: 0).lanes) else panic("it does harm")
   expect found <= (standing(mill, after_every_suggestion(mill, locks).lanes()) else panic("harm"))
 }
 
@@ -164,7 +164,7 @@ test "wherever it gives up, it keeps the rules, and what it calls best possible 
 test "a large mill's plan fills orders that the suggestions leave short, the same way each time" {
   mill = random_mill(0, streams: 60, grades: 8, most_reach: 3)
   expect after_every_suggestion(mill, Set()).unfilled() > 0
-  found = best(mill, Set(), 60, work: 500_000)
+  found = best(mill, Set(), none, work: 500_000)
   expect not found.is_best_possible and standing(mill, found.lanes)?.0 == 0
-  expect best(mill, Set(), 60, work: 500_000) == found
+  expect best(mill, Set(), none, work: 500_000) == found
 }
