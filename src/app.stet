@@ -5,8 +5,8 @@ import ./advice { Suggestion }
 import ./earlier { Earlier }
 import ./history { History }
 import ./mill {
-  Change, Lane, Locks, Mill, Settings, earnings, follows, has_same_figures, keeps_locks, names_lane,
-  turns_into,
+  Change, Lane, Locks, Mill, Settings, earnings, follows, has_same_figures, is_turned_since,
+  keeps_locks, names_lane, turns_into,
 }
 import ./notice { Named }
 import ./plan { Plan }
@@ -448,6 +448,27 @@ pub fn App.reload(edit self, take fresh: Mill, take sheet_file: SheetFile) {
   claim (@history.earlier.first() else @mill) == old fresh and @saved == old fresh
   claim identical(@sheet_file, old sheet_file)
 
+  // No spout that the miller had ends up in another lane without being reported.
+  claim every at, stream in @mill.streams {
+    if is_turned_since((old @mill).settings(), @mill.products, stream) {
+      @named.turned.has(at) or name_keys(@named.lost_moves).has(name_key(stream.name))
+    }
+  }
+
+  // Nor is a lane passed over that the table has gained since it was loaded or saved.
+  claim every at, stream in @saved.streams {
+    if is_turned_since((old @saved).settings(), @saved.products, stream) {
+      @mill.streams[at].lane == stream.lane or @named.overridden.has(at)
+    }
+  }
+
+  // Nor does a locked stream go.
+  claim every at, stream in (old @mill).streams {
+    if (old @locks).has(at) {
+      @saved.settings().has(name_key(stream.name)) or @named.gone_locked.has(stream.name)
+    }
+  }
+
   var mill = copy fresh, moves = History.new(), lost = List<Text>()
   for at, stream in @mill.streams {
     invariant moves.ends_at(mill) and (moves.earlier.first() else mill) == fresh
@@ -462,6 +483,10 @@ pub fn App.reload(edit self, take fresh: Mill, take sheet_file: SheetFile) {
 
   in_table = fresh.settings()
   locked = @locks.keys().sorted().map(at => @mill.streams[at].name)
+  prove every at, stream in @mill.streams {
+    if @locks.has(at) { locked.has(stream.name) }
+  }
+
   locked_keys = @absent_locks.union(name_keys(locked))
   lost_keys = name_keys(lost)
   named = Named {

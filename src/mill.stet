@@ -434,8 +434,18 @@ pub fn Mill.not_set_to(self, settings: Settings) -> List<Size> {
   found
 }
 
-// Of those, the ones that it has.
+// `settings` gives this stream another lane than it has.
+pub spec fn is_turned_since(settings: Settings, products: [Product], stream: Stream) -> Bool {
+  settings.has(name_key(stream.name))
+    and not names_lane(settings, products, stream.name, stream.lane)
+}
+
+// The streams that `settings` has in another lane, in the table's order.
 pub fn Mill.turned_since(self, settings: Settings) -> List<Size> {
+  claim every at, stream in @streams {
+    result.has(at) == is_turned_since(settings, @products, stream)
+  }
+
   @not_set_to(settings).filter(at => settings.has(name_key(@streams[at].name)))
 }
 
