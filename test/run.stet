@@ -29,8 +29,14 @@ fn play(steps: [(Str, Str)], last_keys: Str, time_limit: Duration = 1m) {
   _ = screens_of(steps, last_keys, time_limit)
 }
 
-// Does the same, and returns the screen after each step.
-fn screens_of(steps: [(Str, Str)], last_keys: Str, time_limit: Duration) -> List<Text> {
+// Does the same, and returns the screen after each step. `newer_streams` replaces streams.csv once
+// the program has started.
+fn screens_of(
+  steps: [(Str, Str)],
+  last_keys: Str,
+  time_limit: Duration,
+  newer_streams: Str? = none,
+) -> List<Text> {
   program = settings.program("PROGRAM") else panic("PROGRAM isn't set")
   options = exec.Start {
     input: :terminal,
@@ -50,6 +56,7 @@ fn screens_of(steps: [(Str, Str)], last_keys: Str, time_limit: Duration) -> List
     took = Clock.monotonic() - start
     if took > time_limit { panic("it took {took} to show {text}") }
     screens.push(screen.frame(0).text())
+    if screens.size == 1 and newer_streams is some(rows) { io.save("streams.csv", rows) }
   }
 
   terminal.add(last_keys.bytes)
@@ -102,6 +109,12 @@ fn huge_mill() {
   play([("", "quit"), ("g", "Turned 979 spouts. Every stream is now")], "wq", 10s)
   io.save("streams.csv", stream_rows.replace("S", "New "))
   play([("", "quit"), ("g", "Couldn't put back 1000: New 0, New 1,"), ("", " more.")], "qy", 10s)
+
+  // A reload turns all but the 20 streams that are in G0 already, and finds the sheet doubled.
+  io.save("streams.csv", stream_rows)
+  io.save("spouts.txt", io.read_text("spouts.txt").repeat(2))
+  steps = [("", "quit"), ("r", "980 spouts: S1, S2,"), ("g", "Can't tell which setting is meant")]
+  _ = screens_of(steps, "qy", 10s, newer_streams: "name,flow,protein,ash,reach,lane\n{in_one_lane}")
 }
 
 // G0 is off spec unless its protein is exactly on a figure that no blend gives, so the search can
