@@ -1,7 +1,8 @@
 # Notes
 
 ## Open questions
-None.
+- Should a reload speak of a stream that comes back after an earlier reload removed it? It's taken to
+  be new, so nothing is said, even if it's locked again and the table now has it in another lane.
 
 ## Rules that must always hold
 1. Every kilogram goes to exactly one product or to animal feed.
@@ -58,6 +59,8 @@ None.
 - A reload may set a locked spout to another lane, if the table does. It keeps the lock by name, in
   any case. A locked stream that comes back is locked again with no notice, and isn't counted as
   turned, whatever its lane.
+- A reload names the locked streams that are gone, and the moves that it can't keep, in the order
+  that the table had before.
 - Figures are read exactly or refused: flows and orders have up to 3 decimals and go to a million,
   percentages up to 4 decimals, and prices up to 2 and go to a billion. None is negative.
 - Names must differ by more than case. A grade's can't have a `|`. Feed is always the last lane.

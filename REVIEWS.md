@@ -1,4 +1,5 @@
 # Reviews
+The owner has since settled all twelve questions below. README.md and NOTES.md say what holds today.
 
 ## 2027-01-08, at 2b0ca5d
 **No bug found.** Some cases could hurt a user, and are listed for the owner to decide.
