@@ -1,4 +1,6 @@
-import ./examples { Sketch, Step, small_grades, small_mill, small_streams, white }
+import ./examples {
+  Sketch, Step, marks_on, sheet_of, small_grades, small_mill, small_streams, white,
+}
 import ./product { Product }
 import ./sheet
 import ./tables
@@ -12,8 +14,16 @@ fn App.carry(edit self, stream: Size, to: Lane) {
   @accept()
 }
 
+fn App.lock(edit self, stream: Size) {
+  @point_at(stream)
+  @toggle_lock()
+}
+
 // The notice, as a screen with room for every name has it.
 fn App.said(self) -> Text { @fitted_notice(_ => true) }
+
+// What p would print.
+fn App.page(self) -> Text { sheet.settings(@mill, @earlier, "") }
 
 fn mill_of(book: Workbook) -> Mill {
   tables.read_mill(book.grades_text(), book.streams_text(), 10)
@@ -199,12 +209,6 @@ test "a reload keeps locks by name, and still takes a locked spout's lane from t
   expect state.suggestions.value.all(found => found.change.stream() != 2)
 }
 
-fn turns_on_the_sheet(state: App) -> List<Text> {
-  lines =
-    sheet.settings(state.mill, state.earlier, "").lines().map(line => line.words().list().join(" "))
-  lines.filter(line => line.contains("TURN"))
-}
-
 test "a name whose case has changed keeps its move, and its mark on the sheet" {
   var state = App.new(small_mill())
   state.carry(1, white)
@@ -214,7 +218,7 @@ test "a name whose case has changed keeps its move, and its mark on the sheet" {
     :missing,
   )
   expect state.said() == "Reloaded the tables."
-  expect turns_on_the_sheet(state) == ["{spout} 300 {grade} <- TURN from Brown"]
+  expect marks_on(state.page()) == ["{spout} 300 {grade} <- TURN from Brown"]
 }
 
 test "a spout that a reload added is marked on the sheet once it's moved" {
@@ -223,12 +227,12 @@ test "a spout that a reload added is marked on the sheet once it's moved" {
     tables.read_mill(small_grades, "{small_streams}B3,10,12,0.5,White|Brown,Brown", 10),
     :missing,
   )
-  expect turns_on_the_sheet(state).is_empty()
+  expect marks_on(state.page()).is_empty()
 
   state.carry(4, white)
   state.mark_saved()
   state.reload(state.saved, :missing)
-  expect turns_on_the_sheet(state) == ["B3 10 White <- TURN from Brown"]
+  expect marks_on(state.page()) == ["B3 10 White <- TURN from Brown"]
 }
 
 fn mill_with_b3(lane: Str) -> Mill {
@@ -236,19 +240,19 @@ fn mill_with_b3(lane: Str) -> Mill {
 }
 
 test "a spout's lane on the first sheet is later than the lane that a reload added it in" {
-  var state = App.new(small_mill(), :holds(Frozen.of(Sheet.of(mill_with_b3("Feed")))))
+  var state = App.new(small_mill(), sheet_of(mill_with_b3("Feed")))
   state.reload(mill_with_b3("Brown"), :missing)
   state.carry(4, white)
-  expect turns_on_the_sheet(state) == ["B3 10 White <- TURN from Feed"]
+  expect marks_on(state.page()) == ["B3 10 White <- TURN from Feed"]
 }
 
 test "a spout that's removed and added again has both of those lanes" {
   var state = App.new(mill_with_b3("White"))
   state.reload(small_mill(), :missing)
   state.reload(mill_with_b3("Brown"), :missing)
-  expect turns_on_the_sheet(state) == ["B3 10 Brown <- TURN from White"]
+  expect marks_on(state.page()) == ["B3 10 Brown <- TURN from White"]
   state.carry(4, white)
-  expect turns_on_the_sheet(state) == ["B3 10 White <- TURN from Brown"]
+  expect marks_on(state.page()) == ["B3 10 White <- TURN from Brown"]
 }
 
 test "a lane that was only saved or reloaded isn't an earlier setting" {
@@ -257,14 +261,14 @@ test "a lane that was only saved or reloaded isn't an earlier setting" {
   state.carry(4, examples.feed)
   state.mark_saved()
   state.carry(4, white)
-  expect turns_on_the_sheet(state).is_empty()
+  expect marks_on(state.page()).is_empty()
 }
 
 test "a renamed stream or grade is a new one" {
   var state = App.new(small_mill().after(:move(1, white)))
   streams = small_streams.replace("B1", "B9").replace("White", "Fine")
   state.reload(tables.read_mill(small_grades.replace("White", "Fine"), streams, 10), :missing)
-  expect turns_on_the_sheet(state) == ["C1 1,000 Fine <- TURN from White"]
+  expect marks_on(state.page()) == ["C1 1,000 Fine <- TURN from White"]
 }
 
 test "a failed print counts if its file can't be read back" {
@@ -272,14 +276,7 @@ test "a failed print counts if its file can't be read back" {
   state.carry(1, white)
   state.mark_print_failed(:unreadable)
   state.undo()
-  expect turns_on_the_sheet(state) == ["B1 300 Brown <- TURN from White"]
-}
-
-fn sheet_of(mill: Mill) -> SheetFile { :holds(Frozen.of(Sheet.of(mill))) }
-
-fn App.lock(edit self, stream: Size) {
-  @point_at(stream)
-  @toggle_lock()
+  expect marks_on(state.page()) == ["B1 300 Brown <- TURN from White"]
 }
 
 test "going back takes each lane that it can from the sheet, and reports the other streams" (

@@ -1,7 +1,9 @@
-// Mills that several modules' tests share.
+// Mills and sheets that several modules' tests share.
 import random
+import ./earlier { Earlier }
 import ./mill { Change, Lane, Mill, Stream }
 import ./product { Limits, Product }
+import ./sheet { Sheet, SheetFile }
 import ./units { Flow, Hundredths, Percent, TenThousandths, Thousandths }
 
 pub const white: Lane = 0
@@ -185,3 +187,19 @@ pub const corrections: List<(Text, Text)> = [
   ("Bran,500,16,5,Feed,Feed\n", ""),
   ("Feed,Feed\n", "Feed,Feed\nIdle,0,0,0,Feed,Feed\n"),
 ]
+
+pub const sample_grades: Str = embed "../sample/grades.csv"
+pub const sample_streams: Str = embed "../sample/streams.csv"
+
+// The sheet for `mill`, with a mark for each spout that `opening` has in another lane.
+pub fn page_of(mill: Mill, opening: Mill, printed_at: Str = "2027-01-07 06:00") -> Text {
+  sheet.settings(mill, Earlier.new(opening.settings(), Map()), printed_at)
+}
+
+// What the program finds in spouts.txt once this mill has been printed.
+pub fn sheet_of(mill: Mill) -> SheetFile { :holds(Frozen.of(Sheet.of(mill))) }
+
+// The rows that have a mark, with each run of spaces as one.
+pub fn marks_on(page: Str) -> List<Text> {
+  page.lines().filter(line => line.contains("TURN")).map(line => line.words().list().join(" "))
+}

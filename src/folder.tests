@@ -1,8 +1,7 @@
 import system { FakeDisk }
 import ./app { App }
-import ./earlier { Earlier }
 import ./examples {
-  Sketch, corrections, rearranged, small_grades, small_mill, small_streams, white,
+  Sketch, corrections, page_of, rearranged, small_grades, small_mill, small_streams, white,
 }
 import ./workbook { Layout, Workbook }
 
@@ -96,10 +95,6 @@ test "whatever is in the sheet's place, reading it gives an answer" {
 
   Fs.denied = ["mill/spouts.txt"]
   expect read_sheet("mill") is :unreadable
-}
-
-fn page_of(mill: Mill, opening: Mill) -> Text {
-  sheet.settings(mill, Earlier.new(opening.settings(), Map()), "2027-01-07 06:00")
 }
 
 fn gone_back(mill: Mill, page: Str) -> App {

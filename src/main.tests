@@ -5,7 +5,9 @@ import server/scenarios {
   CommandResult, HostProcess, becomes_true, main_host, power_loss, read_file, run_command,
   set_disk_fault, start_command, write_file,
 }
-import ./examples { corrections, small_grades, small_streams }
+import ./examples {
+  corrections, marks_on, sample_grades, sample_streams, small_grades, small_streams,
+}
 
 fn at_the_mill(story: fn()) {
   files: [(Str, [u8])] = [("mill/grades.csv", small_grades), ("mill/streams.csv", small_streams)]
@@ -399,9 +401,6 @@ test "leaving without saving changes no file" with scenarios {
   })
 }
 
-const sample_grades: Str = embed "../sample/grades.csv"
-const sample_streams: Str = embed "../sample/streams.csv"
-
 fn at_the_sample_mill(story: fn()) {
   files: [(Str, [u8])] = [("mill/grades.csv", sample_grades), ("mill/streams.csv", sample_streams)]
   scenarios.run(main, autostart: false, files: files, story)
@@ -489,11 +488,6 @@ test "a print that races another miller's save says what it did, and the next on
 fn leave(running: HostProcess, keys: Str) {
   running.type_text(keys)
   expect running.wait_for_exit(10s) == 0
-}
-
-// The rows that have a mark, with each run of spaces as one.
-fn marks_on(page: Str) -> List<Text> {
-  page.lines().filter(line => line.contains("TURN")).map(line => line.words().list().join(" "))
 }
 
 const out_of_date = "spouts.txt is out of date."

@@ -1,12 +1,12 @@
-import ./examples { brown, feed, mill_with, random_mill, small_mill, stream, white, worth }
+import ./examples {
+  brown, feed, mill_with, random_mill, sample_grades, sample_streams, small_mill, stream, white,
+  worth,
+}
 import ./mill { Lane, Stream }
 import ./tables
 import ./units { TenThousandths }
 import ./wording
 import ./workbook { Workbook }
-
-const sample_grades: Str = embed "../sample/grades.csv"
-const sample_streams: Str = embed "../sample/streams.csv"
 
 // The sample mill, with each stream's figures higher by these parts per million.
 fn sample(protein: Int = 0, ash: Int = 0) -> Mill {

@@ -1,42 +1,39 @@
-import ./examples { Sketch, feed, rearranged, small_mill, white }
+import ./examples { Sketch, feed, page_of, rearranged, small_mill, white }
 import ./mill { Lane, Stream }
 import ./product { Product }
 import ./units { Flow }
 
-fn since(opening: Mill) -> Earlier { Earlier.new(opening.settings(), Map()) }
-
 test "the sheet has every spout, marks those to turn, and says what to expect" {
-  expect settings(small_mill().after(:move(1, white)), since(small_mill()), "2027-01-07 06:00")
-    == """
-      SPOUT SETTINGS FOR THE NEXT SHIFT
-      Printed 2027-01-07 06:00. Check every spout.
+  expect page_of(small_mill().after(:move(1, white)), small_mill()) == """
+    SPOUT SETTINGS FOR THE NEXT SHIFT
+    Printed 2027-01-07 06:00. Check every spout.
 
-      Spout   kg/h  Set to
-      C1     1,000  White
-      B1       300  White   <- TURN from Brown
-      B2       500  Brown
-      Bran     500  Feed
+    Spout   kg/h  Set to
+    C1     1,000  White
+    B1       300  White   <- TURN from Brown
+    B2       500  Brown
+    Bran     500  Feed
 
-      Expected in a day of 10 hours
-      Product  Protein  Limits    Ash  Limits   Tonnes  Order     Value
-      White      11.46  10-12   0.446  max 0.5    13.0   10.0  6,500.00
-      Brown      14.00  min 12  0.900  max 1       5.0    5.0  2,000.00
-      Feed       16.00  -       5.000  -           5.0      -  1,000.00
+    Expected in a day of 10 hours
+    Product  Protein  Limits    Ash  Limits   Tonnes  Order     Value
+    White      11.46  10-12   0.446  max 0.5    13.0   10.0  6,500.00
+    Brown      14.00  min 12  0.900  max 1       5.0    5.0  2,000.00
+    Feed       16.00  -       5.000  -           5.0      -  1,000.00
 
-      Day's value: 9,500.00
+    Day's value: 9,500.00
 
-      """
+    """
 }
 
 test "it warns of each grade that doesn't pass" {
-  text = settings(small_mill().after(:move(2, white)), since(small_mill()), "")
+  text = page_of(small_mill().after(:move(2, white)), small_mill())
   expect text.contains("WARNING: White is outside its limits, and is valued as feed.\n")
   expect text.contains("WARNING: Brown is short of its order.\n")
 }
 
 test "each spout is listed once, with its lane" (sketch: Sketch) {
   mill = sketch.mill()
-  lines = settings(mill, since(mill), "").lines().map(line => line.words().map(word => Text(word)))
+  lines = page_of(mill, mill).lines().map(line => line.words().map(word => Text(word)))
   for stream in mill.streams {
     own = lines.filter(words => words.first() == stream.name)
     expect own.map(words => words.last() else "") == [mill.products[stream.lane].name]
@@ -49,7 +46,7 @@ test "just the spouts that were turned are marked, and just the grades that fail
 ) {
   opening = sketch.mill()
   mill = rearranged(opening, picks)
-  lines = settings(mill, since(opening), "").lines().map(line => line.words().list().join(" "))
+  lines = page_of(mill, opening).lines().map(line => line.words().list().join(" "))
   for at, stream in mill.streams {
     (was, now) = (mill.products[opening.streams[at].lane].name, mill.products[stream.lane].name)
     mark = if was == now { "" } else { " <- TURN from {was}" }
@@ -62,8 +59,6 @@ test "just the spouts that were turned are marked, and just the grades that fail
     expect is_warned_of == (mill.status(lane) is :outside_limits | :short)
   }
 }
-
-fn page_of(mill: Mill, opening: Mill) -> Text { settings(mill, since(opening), "2027-01-07 06:00") }
 
 // Parts of names that could be taken for the sheet's own words, or whose width isn't their size.
 const name_parts: List<Text> = [
@@ -190,7 +185,7 @@ test "an editor's line endings and byte-order mark don't change a sheet" {
 
 test "a change to any other character than the time's makes it another sheet" {
   mill = small_mill().after(:move(2, white))
-  page = settings(mill, since(mill), "")
+  page = page_of(mill, mill, printed_at: "")
   for at in 0..page.size {
     expect read("{page[..at]}#{page[at + 1..]}") != Sheet.of(mill)
   }

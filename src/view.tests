@@ -1,9 +1,10 @@
 // A Session runs the view with no terminal.
 import extra/tui { Frame }
-import ./examples { Sketch, Step, brown, feed, mill_with, random_mill, small_mill, stream, white }
+import ./examples {
+  Sketch, Step, brown, feed, mill_with, random_mill, sheet_of, small_mill, stream, white,
+}
 import ./mill { Stream }
 import ./product { Product }
-import ./sheet { Sheet }
 
 const escape = "\x1b"
 const down = "\x1b[B"
@@ -170,12 +171,8 @@ test "u is refused just while it would turn a locked spout" {
   expect mill_after(" lj\r{each("xux", "jx")}u") == small_mill()
 }
 
-fn with_sheet(mill: Mill, printed: Mill) -> App {
-  App.new(mill, :holds(Frozen.of(Sheet.of(printed))))
-}
-
 test "no keys turn a locked spout" (sketch: Sketch, picks: [u8; 6], choices: [u8; 40]) {
-  var state = with_sheet(sketch.mill(), examples.rearranged(sketch.mill(), picks))
+  var state = App.new(sketch.mill(), sheet_of(examples.rearranged(sketch.mill(), picks)))
   keys: List<Text> = ["h", "j", "l", "x", " l", " hj", " lj", "\r", "s\r", "b2\r", "g", "u", escape]
   for choice in choices {
     (before, locks) = (state.mill.lanes(), state.locks)
@@ -247,7 +244,7 @@ test "one u takes back a whole plan, unless any of its spouts is locked" {
 }
 
 test "g does nothing while a stream is held, or a suggestion, a plan or a dialog is shown" {
-  var state = with_sheet(small_mill(), small_mill().after(:move(2, feed)))
+  var state = App.new(small_mill(), sheet_of(small_mill().after(:move(2, feed))))
   before = frame_after(edit state, each(" ", " l", "s", "b", "?", "q")).text()
   expect frame_after(edit state, "g").text() == before and state.mill == small_mill()
 }
@@ -255,7 +252,7 @@ test "g does nothing while a stream is held, or a suggestion, a plan or a dialog
 // None of this mill's streams is on its sheet.
 fn screen_with_new_streams(count: Size, keys: Str, size: (Int, Int), prefix: Str = "N") -> Text {
   mill = mill_with(List.filled_by(count, at => stream("{prefix}{at}", 10, 11, 0.4, white)))
-  var state = with_sheet(mill, small_mill())
+  var state = App.new(mill, sheet_of(small_mill()))
   squeezed(frame_after(edit state, keys, size)).replace("\n", " ")
 }
 
@@ -281,7 +278,7 @@ test "a long list of moves that a reload lost leaves the lanes in sight" {
   mill = mill_with(List.filled_by(200, at => stream("N{at}", 10, 11, 0.4, white)))
   var printed = copy mill
   printed.arrange(List.filled(200, feed))
-  var state = with_sheet(mill, printed)
+  var state = App.new(mill, sheet_of(printed))
   state.go_back()
   state.reload(small_mill(), :missing)
   screen = squeezed(frame_after(edit state, "")).replace("\n", " ")
@@ -295,7 +292,7 @@ test "a reload's notices all fit a standard screen, each with its count and its 
   var printed = copy mill
   printed.arrange(List.filled(100, white) + List.filled(100, feed))
   locks = Set.of(List.filled_by(53, at => Size(99 - at)))
-  var state = App.new(mill, :holds(Frozen.of(Sheet.of(printed))), locks)
+  var state = App.new(mill, sheet_of(printed), locks)
   state.go_back()
 
   // Of each fifty, the first are turned, the second gone, the third kept and the last lost.
@@ -334,7 +331,7 @@ test "any keys on any screen can all be undone" (
   choices: List<u8>,
   size: (u8, u8),
 ) {
-  var state = with_sheet(sketch.mill(), examples.rearranged(sketch.mill(), picks))
+  var state = App.new(sketch.mill(), sheet_of(examples.rearranged(sketch.mill(), picks)))
   var session = ui.Session.new((size.0, size.1 % 50))
   keys: List<Text> = ["h", "j", "k", "l", " ", "\r", "s", "b", "1", "g", "u", "?", escape]
   for choice in choices.first_items(30) {
