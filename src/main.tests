@@ -1,39 +1,31 @@
 // These tests run the real main on a simulated machine.
+import io
 import sim
-import extra/tui
 import server/scenarios {
   CommandResult, HostProcess, becomes_true, main_host, power_loss, read_file, run_command,
-  set_disk_fault, start_command, write_file,
+  set_disk_fault, write_file,
 }
+import ./app
 import ./examples {
   corrections, marks_on, sample_grades, sample_streams, small_grades, small_streams,
 }
+import ./stories/acts { Act }
+import ./stories/miller {
+  improved, lane_showing, leave, message_on, open_screen, out_of_date, press, raise_the_ash_of_mids,
+  screen, sheet_text, type_and_wait, with_lane,
+}
 
-fn at_the_mill(story: fn()) {
-  files: [(Str, [u8])] = [("mill/grades.csv", small_grades), ("mill/streams.csv", small_streams)]
+// Only this file can name main, so the tests in stories/ start from these two as well.
+pub fn at_the_small_mill(story: fn()) { at_a_mill(small_grades, small_streams, story) }
+pub fn at_the_sample_mill(story: fn()) { at_a_mill(sample_grades, sample_streams, story) }
+
+fn at_a_mill(grades: Str, streams: Str, story: fn()) {
+  files: [(Str, [u8])] = [("mill/grades.csv", grades), ("mill/streams.csv", streams)]
   scenarios.run(main, autostart: false, files: files, story)
 }
 
-fn screen(running: HostProcess) -> Text {
-  var pane = tui.Pane.new(80, 24, 0)
-  _ = pane.push(running.terminal_output().bytes)
-  pane.frame(0).text()
-}
-
-// Types the keys, and waits for the screen to show the text.
-fn press(running: HostProcess, keys: Str, expected: Str) {
-  running.type_text(keys)
-  expect becomes_true(10s, () => screen(running).contains(expected))
-}
-
-fn open_screen(hours: Int = 10) -> HostProcess {
-  running = start_command("mill --hours {hours}", has_terminal: true)
-  press(running, "", "quit")
-  running
-}
-
 test "--print prints the settings, for a whole day unless it's told the hours" with scenarios {
-  at_the_mill(() => {
+  at_the_small_mill(() => {
     printed = run_command("mill --print --hours 10")
     expect printed.exit_code == 0 and printed.stdout.contains("B1       300  Brown\n")
     expect printed.stdout.ends_with("Day's value: 9,200.00\n")
@@ -43,7 +35,7 @@ test "--print prints the settings, for a whole day unless it's told the hours" w
 }
 
 test "a missing or mistaken table is reported" with scenarios {
-  at_the_mill(() => {
+  at_the_small_mill(() => {
     expect run_command("elsewhere").stderr.contains("elsewhere/grades.csv: no such file")
     write_file("mill/streams.csv", small_streams.replace("B2", "B1"))
     expect run_command("mill") == CommandResult {
@@ -54,7 +46,7 @@ test "a missing or mistaken table is reported" with scenarios {
 }
 
 test "q quits, and Ctrl-C isn't a success" with scenarios {
-  at_the_mill(() => {
+  at_the_small_mill(() => {
     for (key, code) in [("q", 0), ("\x03", 130)] {
       running = open_screen()
       running.type_text(key)
@@ -64,7 +56,7 @@ test "q quits, and Ctrl-C isn't a success" with scenarios {
 }
 
 test "the terminal is put back after SIGTERM" with scenarios {
-  at_the_mill(() => {
+  at_the_small_mill(() => {
     running = open_screen()
     running.signal(:term)
     expect running.wait_for_exit(10s) == 143
@@ -73,19 +65,14 @@ test "the terminal is put back after SIGTERM" with scenarios {
 }
 
 test "it says so if there's no terminal" with scenarios {
-  at_the_mill(() => {
+  at_the_small_mill(() => {
     ended = run_command("mill")
     expect ended.exit_code == 1 and ended.stderr.contains("can't use the terminal")
   })
 }
 
-// The table after the one suggestion has been accepted.
-fn improved(streams: Str) -> Text {
-  streams.replace("0.6,White|Brown|Feed,Brown", "0.6,White|Brown|Feed,White")
-}
-
 test "w saves the lanes, each time, and they last through a power cut" with scenarios {
-  at_the_mill(() => {
+  at_the_small_mill(() => {
     running = open_screen()
     press(running, "s\r", "unsaved")
     expect read_file("mill/streams.csv") == small_streams
@@ -104,7 +91,7 @@ test "w saves the lanes, each time, and they last through a power cut" with scen
 
 test "newer figures aren't overwritten, and reloading them keeps the miller's moves"
     with scenarios {
-  at_the_mill(() => {
+  at_the_small_mill(() => {
     running = open_screen()
     newer = small_streams.replace("C1,1000", "C0,100,11,0.4,White,White\nC1,1000")
     write_file("mill/streams.csv", newer)
@@ -120,7 +107,7 @@ test "newer figures aren't overwritten, and reloading them keeps the miller's mo
 }
 
 test "a reload says what it couldn't read, or couldn't keep" with scenarios {
-  at_the_mill(() => {
+  at_the_small_mill(() => {
     running = open_screen()
     write_file("mill/streams.csv", "name\n")
     press(running, "s\rr", "Not reloaded: streams.csv: it needs a column named flow")
@@ -132,7 +119,7 @@ test "a reload says what it couldn't read, or couldn't keep" with scenarios {
 }
 
 test "of two millers who save at once, one is saved and the other is told" with scenarios {
-  at_the_mill(() => {
+  at_the_small_mill(() => {
     millers = [open_screen(), open_screen()]
     press(millers[0], "s\r", "unsaved")
     press(millers[1], "lj l\r", "unsaved")
@@ -176,7 +163,7 @@ fn save_while_writing(operation: Int, file: Str, text: Str) -> Text? {
 }
 
 test "grades that change while a save is getting its turn stop it" with scenarios {
-  at_the_mill(() => {
+  at_the_small_mill(() => {
     shown = save_while_writing(each(1..=4), "mill/grades.csv", small_grades.replace("0.5", "0.4"))
     expect shown is some(text) and text.contains("Not saved: the tables have changed")
     expect read_file("mill/streams.csv") == small_streams
@@ -188,7 +175,7 @@ type Fate = stop_the_save | lost | follow_the_save
 
 test "newer figures are kept, unless they come between a save's last look and its rename"
     with scenarios {
-  at_the_mill(() => {
+  at_the_small_mill(() => {
     newer = small_streams.replace("1000", "1001")
     var fates = List<Fate>()
     while save_while_writing(fates.size + 1, "mill/streams.csv", newer) is some(shown) {
@@ -217,7 +204,7 @@ fn open_the_streams() -> io.File {
 
 test "a row that's added after a save is kept, unless the table was opened during the save"
     with scenarios {
-  at_the_mill(() => {
+  at_the_small_mill(() => {
     row = "Germ,40,25,4,Feed,Feed\n"
     var fates = List<Fate>()
     while save_while(fates.size + 1, open_the_streams) is some((shown, logger)) {
@@ -241,7 +228,7 @@ test "a row that's added after a save is kept, unless the table was opened durin
 }
 
 test "after a full disk, the save can be tried again" with scenarios {
-  at_the_mill(() => {
+  at_the_small_mill(() => {
     running = open_screen()
     set_disk_fault(:full)
     press(running, "s\rw", "Not saved")
@@ -253,7 +240,7 @@ test "after a full disk, the save can be tried again" with scenarios {
 }
 
 test "whatever fails during a save, the table is the old one or the new one" with scenarios {
-  at_the_mill(() => {
+  at_the_small_mill(() => {
     running = open_screen()
     press(running, "s\r", "unsaved")
     _ = simulate(() => {
@@ -269,7 +256,7 @@ test "whatever fails during a save, the table is the old one or the new one" wit
 
 test "p writes the sheet and shows it, and a save or a reload doesn't lose which spouts to turn"
     with scenarios {
-  at_the_mill(() => {
+  at_the_small_mill(() => {
     running = open_screen()
     press(running, "s\rwrp", "Written to spouts.txt")
     expect screen(running).contains("<- TURN from Brown")
@@ -282,7 +269,7 @@ test "p writes the sheet and shows it, and a save or a reload doesn't lose which
 
 test "a change that was only previewed isn't printed, and a sheet that can't be written is reported"
     with scenarios {
-  at_the_mill(() => {
+  at_the_small_mill(() => {
     running = open_screen()
     press(running, "spsp", "Written to spouts.txt")
     expect read_file("mill/spouts.txt") is some(page) and page.contains("B1       300  Brown\n")
@@ -293,7 +280,7 @@ test "a change that was only previewed isn't printed, and a sheet that can't be 
 }
 
 test "q asks about what isn't saved or printed, and ends once it is" with scenarios {
-  at_the_mill(() => {
+  at_the_small_mill(() => {
     running = open_screen()
     press(running, "s\rq", "The lanes haven't been saved.")
     press(running, "w", "Saved the lanes")
@@ -306,7 +293,7 @@ test "q asks about what isn't saved or printed, and ends once it is" with scenar
 }
 
 test "a save that's refused on the way out can be reloaded, as its notice says" with scenarios {
-  at_the_mill(() => {
+  at_the_small_mill(() => {
     running = open_screen()
     write_file("mill/grades.csv", small_grades.replace("White,500", "White,600"))
     press(running, "s\rqw", "Press r to reload")
@@ -322,7 +309,7 @@ test "a save that's refused on the way out can be reloaded, as its notice says" 
 
 test "an undo makes the saved lanes and the sheet out of date, and Esc stays to mend that"
     with scenarios {
-  at_the_mill(() => {
+  at_the_small_mill(() => {
     running = open_screen()
     press(running, "s\rwp", "Written to spouts.txt")
     press(running, "\ruq", "These spout settings haven't been printed.")
@@ -334,7 +321,7 @@ test "an undo makes the saved lanes and the sheet out of date, and Esc stays to 
 }
 
 test "q asks about a move that was undone after a failed save had written it" with scenarios {
-  at_the_mill(() => {
+  at_the_small_mill(() => {
     running = open_screen()
     set_disk_fault(:error_after(1))
     press(running, "s\rw", "Not saved")
@@ -344,7 +331,7 @@ test "q asks about a move that was undone after a failed save had written it" wi
 }
 
 test "q asks about a move that was undone after a failed print had written it" with scenarios {
-  at_the_mill(() => {
+  at_the_small_mill(() => {
     running = open_screen()
     set_disk_fault(:error_after(1))
     press(running, "s\rp", "Not printed")
@@ -353,14 +340,9 @@ test "q asks about a move that was undone after a failed print had written it" w
   })
 }
 
-fn type_and_wait(running: HostProcess, keys: Str) {
-  running.type_text(keys)
-  scenarios.wait(10s)
-}
-
 test "whichever write fails, the miller's lanes are kept, and q asks about each file that differs"
     with scenarios {
-  at_the_mill(() => {
+  at_the_small_mill(() => {
     running = open_screen()
     set_disk_fault(each(:full, :error_after(0), :error_after(1), :error_after(2)), optional: true)
     type_and_wait(running, "s\r{each("w", "p")}\x1b")
@@ -389,7 +371,7 @@ test "whichever write fails, the miller's lanes are kept, and q asks about each 
 }
 
 test "leaving without saving changes no file" with scenarios {
-  at_the_mill(() => {
+  at_the_small_mill(() => {
     for (keys, code) in [("qy", 0), ("\x03", 130)] {
       running = open_screen()
       press(running, "s\r", "unsaved")
@@ -400,18 +382,6 @@ test "leaving without saving changes no file" with scenarios {
     }
   })
 }
-
-fn at_the_sample_mill(story: fn()) {
-  files: [(Str, [u8])] = [("mill/grades.csv", sample_grades), ("mill/streams.csv", sample_streams)]
-  scenarios.run(main, autostart: false, files: files, story)
-}
-
-// This puts Patent outside its limits.
-fn raise_the_ash_of_mids() {
-  write_file("mill/streams.csv", sample_streams.replace("1350,10.8,0.36", "1350,10.8,0.56"))
-}
-
-fn sheet_text() -> Text { read_file("mill/spouts.txt") else panic("there's no sheet") }
 
 test "p is refused after a figure changes, and prints the new figures once they're reloaded"
     with scenarios {
@@ -442,7 +412,7 @@ fn check_that_p_is_refused(keys_before: Str, change_the_tables: fn()) {
 }
 
 test "the least change to either table stops a print" with scenarios {
-  at_the_mill(() => check_that_p_is_refused(each("", "q"), () => {
+  at_the_small_mill(() => check_that_p_is_refused(each("", "q"), () => {
     (was, now) = each(corrections)
     write_file("mill/grades.csv", small_grades.replace(was, now))
     write_file("mill/streams.csv", improved(small_streams).replace(was, now))
@@ -450,7 +420,7 @@ test "the least change to either table stops a print" with scenarios {
 }
 
 test "a table that can't be read stops a print" with scenarios {
-  at_the_mill(() => check_that_p_is_refused(each("", "q"), () => {
+  at_the_small_mill(() => check_that_p_is_refused(each("", "q"), () => {
     file = each("mill/grades.csv", "mill/streams.csv")
     match each(0..3) {
       0 => scenarios.remove_file(file)
@@ -462,7 +432,7 @@ test "a table that can't be read stops a print" with scenarios {
 
 test "the miller's own saves don't stop a print, and nor does a change that's not to a figure"
     with scenarios {
-  at_the_mill(() => {
+  at_the_small_mill(() => {
     running = open_screen()
     set_disk_fault(each(:ok, :full, :error_after(1)), optional: true)
     type_and_wait(running, "s\rw")
@@ -474,7 +444,7 @@ test "the miller's own saves don't stop a print, and nor does a change that's no
 
 test "a print that races another miller's save says what it did, and the next one is refused"
     with scenarios {
-  at_the_mill(() => {
+  at_the_small_mill(() => {
     (printer, saver) = (open_screen(), open_screen())
     press(saver, "s\r", "unsaved")
     saver.type_text("w")
@@ -484,13 +454,6 @@ test "a print that races another miller's save says what it did, and the next on
     press(printer, "\x1bp", "Not printed: the tables have changed")
   })
 }
-
-fn leave(running: HostProcess, keys: Str) {
-  running.type_text(keys)
-  expect running.wait_for_exit(10s) == 0
-}
-
-const out_of_date = "spouts.txt is out of date."
 
 test "a reload that changes a printed figure says so, and q asks" with scenarios {
   at_the_sample_mill(() => {
@@ -551,49 +514,6 @@ test "a spouts.txt that isn't a sheet is out of date, until p replaces it" with 
   })
 }
 
-// What can happen at the small mill. Each change to a file is followed by a reload. A move ends
-// with Esc, since if its lane was empty, Enter has picked up another stream.
-table Act                    | keys: Str {
-  print                      | "p\x1b"
-  brown_to_white             | "hhlkkk h\r\x1b"
-  brown_to_feed              | "hhlkkk l\r\x1b"
-  white_to_brown             | "hhjjj l\r\x1b"
-  white_to_feed              | "hhjjj ll\r\x1b"
-  undo                       | "u"
-  save                       | "w"
-  reload                     | "r"
-  change_a_flow              | "r"
-  change_a_limit             | "r"
-  change_too_little_to_print | "r"
-  spoil_the_sheet            | "r"
-  restart                    | ""
-}
-
-fn toggle(file: Str, one: Str, other: Str) {
-  text = read_file(file) else panic("the table is there")
-  write_file(
-    file,
-    if text.contains(one) { text.replace(one, other) } else { text.replace(other, one) },
-  )
-}
-
-fn Act.play(self, edit running: HostProcess) {
-  match self {
-    :change_a_flow => toggle("mill/streams.csv", "C1,1000,", "C1,900,")
-    :change_a_limit => toggle("mill/grades.csv", ",0.5,", ",0.39,")
-    :change_too_little_to_print => toggle("mill/streams.csv", "Bran,500,16,", "Bran,500,16.0001,")
-    :spoil_the_sheet => write_file("mill/spouts.txt", "hello")
-    :restart => {
-      running.type_text("\x03")
-      expect running.wait_for_exit(1s) == 130
-      running = open_screen()
-    }
-    else => {}
-  }
-
-  type_and_wait(running, @keys)
-}
-
 fn without_time_or_marks(page: Str) -> List<Text> {
   lines = page.lines().filter(line => not line.starts_with("Printed"))
   lines.map(line => Text(line.cut_text("<-").0.trim_end()))
@@ -602,7 +522,7 @@ fn without_time_or_marks(page: Str) -> List<Text> {
 test "whatever has happened, q asks just when the sheet isn't what would be printed now" (
   acts: [Act; 6],
 ) with scenarios {
-  at_the_mill(() => {
+  at_the_small_mill(() => {
     var running = open_screen()
     Act.print.play(edit running)
     for act in acts { act.play(edit running) }
@@ -630,7 +550,7 @@ test "q asks about a sheet once a refused print has shown that the tables have c
 }
 
 test "a sheet for a day of another length is out of date" with scenarios {
-  at_the_mill(() => {
+  at_the_small_mill(() => {
     leave(open_screen(hours: 16), "p\x1bq")
     expect screen(open_screen()).contains(out_of_date)
   })
@@ -680,7 +600,7 @@ fn check_marks(earlier: [List<Text>]) {
 test "whatever has happened, each spout is marked from its latest earlier setting that differs" (
   steps: [(Act, Bool); 8],
 ) with scenarios {
-  at_the_mill(() => {
+  at_the_small_mill(() => {
     var running = open_screen(), earlier: List<List<Text>> = [lanes_in_the_table()]
     for (act, then_prints) in steps {
       act.play(edit running)
@@ -695,7 +615,7 @@ test "whatever has happened, each spout is marked from its latest earlier settin
 }
 
 test "a failed print gives earlier settings just if it left its sheet" with scenarios {
-  at_the_mill(() => {
+  at_the_small_mill(() => {
     var running = open_screen()
     each(Act.reload, :print, :spoil_the_sheet).play(edit running)
     set_disk_fault(each(:full, :error_after(0), :error_after(1)))
@@ -709,7 +629,7 @@ test "a failed print gives earlier settings just if it left its sheet" with scen
 }
 
 test "a sheet from another copy of the program counts, and a reload notices it" with scenarios {
-  at_the_mill(() => {
+  at_the_small_mill(() => {
     running = open_screen()
     leave(open_screen(), "s\rp\x1bqy")
     if each(false, true) { press(running, "r", out_of_date) }
@@ -873,16 +793,6 @@ test "g keeps the newer figures, even if the sheet's lanes then spoil grades" wi
   })
 }
 
-// The heading of the lane that lists this stream.
-fn lane_showing(running: HostProcess, stream: Str) -> Text? {
-  rows = screen(running).lines().map(line => line.split_text("│").map(cell => Text(cell.trim())))
-  for row in rows {
-    if row.find_where(cell => cell.starts_with("{stream} ")) is some(lane) { return rows[1][lane] }
-  }
-
-  none
-}
-
 test "g finds streams by name, and names one that isn't on the sheet" with scenarios {
   at_the_sample_mill(() => {
     print_without_saving()
@@ -925,23 +835,11 @@ test "g only follows another miller's sheet once it has been read" with scenario
   })
 }
 
-// What's between the chosen stream's line and the keys, as one line.
-fn message_on(running: HostProcess) -> Text {
-  lines = screen(running).lines().map(line => Text(line.trim()))
-  separator = lines.find_last_where(line => line.starts_with("──")) else panic("no separator")
-  lines[separator + 2..lines.size - 2].join(" ")
-}
-
 // Returns what r says of this table of streams.
 fn reload_with(running: HostProcess, streams: Str) -> Text {
   write_file("mill/streams.csv", streams)
   type_and_wait(running, "r")
   message_on(running)
-}
-
-fn with_lane(streams: Str, name: Str, lane: Str) -> Text {
-  row = streams.lines().first_where(line => line.starts_with("{name},")) else panic("no such row")
-  streams.replace(row, "{row.cut_last(',').0},{lane}")
 }
 
 const reloaded = "Reloaded the tables."
