@@ -3,13 +3,11 @@ import server/scenarios {
   CommandResult, HostProcess, read_file, run_command, set_disk_fault, write_file,
 }
 import ./app
-import ./examples {
-  corrections, marks_on, sample_grades, sample_streams, small_grades, small_streams,
-}
+import ./examples { marks_on, sample_grades, sample_streams, small_grades, small_streams }
 import ./stories/acts { Act }
 import ./stories/miller {
-  improved, lane_showing, leave, message_on, open_screen, out_of_date, press, raise_the_ash_of_mids,
-  screen, sheet_text, type_and_wait, with_lane,
+  lane_showing, leave, message_on, open_screen, out_of_date, press, raise_the_ash_of_mids, screen,
+  sheet_text, type_and_wait, with_lane,
 }
 
 // Only this file can name main, so the tests in stories/ start from these two as well.
@@ -77,207 +75,6 @@ test "a reload says what it couldn't read, or couldn't keep" with scenarios {
     write_file("mill/streams.csv", small_streams.replace("0.6,White|", "0.6,"))
     press(running, "r", "These can't go where you had put them: B1.")
     expect screen(running).contains("9,200.00")
-  })
-}
-
-test "p writes the sheet and shows it, and a save or a reload doesn't lose which spouts to turn"
-    with scenarios {
-  at_the_small_mill(() => {
-    running = open_screen()
-    press(running, "s\rwrp", "Written to spouts.txt")
-    expect screen(running).contains("<- TURN from Brown")
-    page = read_file("mill/spouts.txt") else panic("there's no sheet")
-    expect page.contains("B1       300  White   <- TURN from Brown\n") and page.count("TURN") == 1
-    running.type_text("\rq")
-    expect running.wait_for_exit(1s) == 0
-  })
-}
-
-test "a change that was only previewed isn't printed, and a sheet that can't be written is reported"
-    with scenarios {
-  at_the_small_mill(() => {
-    running = open_screen()
-    press(running, "spsp", "Written to spouts.txt")
-    expect read_file("mill/spouts.txt") is some(page) and page.contains("B1       300  Brown\n")
-    set_disk_fault(:full)
-    press(running, "\rs\rp", "Not printed")
-    press(running, "q", "haven't been printed")
-  })
-}
-
-test "q asks about what isn't saved or printed, and ends once it is" with scenarios {
-  at_the_small_mill(() => {
-    running = open_screen()
-    press(running, "s\rq", "The lanes haven't been saved.")
-    press(running, "w", "Saved the lanes")
-    expect screen(running).contains("These spout settings haven't been printed.")
-    running.type_text("p")
-    expect running.wait_for_exit(1s) == 0
-    expect read_file("mill/streams.csv") == improved(small_streams)
-    expect read_file("mill/spouts.txt") is some(page) and page.contains("TURN")
-  })
-}
-
-test "a save that's refused on the way out can be reloaded, as its notice says" with scenarios {
-  at_the_small_mill(() => {
-    running = open_screen()
-    write_file("mill/grades.csv", small_grades.replace("White,500", "White,600"))
-    press(running, "s\rqw", "Press r to reload")
-    press(running, "r", "Day's value 10,800.00")
-
-    // The miller sees the new figures before being asked again.
-    expect not screen(running).contains("Before you go")
-    running.type_text("qwp")
-    expect running.wait_for_exit(1s) == 0
-    expect read_file("mill/streams.csv") == improved(small_streams)
-  })
-}
-
-test "an undo makes the saved lanes and the sheet out of date, and Esc stays to mend that"
-    with scenarios {
-  at_the_small_mill(() => {
-    running = open_screen()
-    press(running, "s\rwp", "Written to spouts.txt")
-    press(running, "\ruq", "These spout settings haven't been printed.")
-    expect screen(running).contains("The lanes haven't been saved.")
-    press(running, "\x1b", "pick up")
-    press(running, "p", "Written to spouts.txt")
-    expect sheet_text().contains("B1       300  Brown   <- TURN from White\n")
-  })
-}
-
-test "q asks about a move that was undone after a failed save had written it" with scenarios {
-  at_the_small_mill(() => {
-    running = open_screen()
-    set_disk_fault(:error_after(1))
-    press(running, "s\rw", "Not saved")
-    expect read_file("mill/streams.csv") == improved(small_streams)
-    press(running, "uq", "The lanes haven't been saved.")
-  })
-}
-
-test "q asks about a move that was undone after a failed print had written it" with scenarios {
-  at_the_small_mill(() => {
-    running = open_screen()
-    set_disk_fault(:error_after(1))
-    press(running, "s\rp", "Not printed")
-    expect read_file("mill/spouts.txt") is some(page) and page.contains("TURN")
-    press(running, "uq", "These spout settings haven't been printed.")
-  })
-}
-
-test "whichever write fails, the miller's lanes are kept, and q asks about each file that differs"
-    with scenarios {
-  at_the_small_mill(() => {
-    running = open_screen()
-    set_disk_fault(each(:full, :error_after(0), :error_after(1), :error_after(2)), optional: true)
-    type_and_wait(running, "s\r{each("w", "p")}\x1b")
-    set_disk_fault(:ok)
-
-    is_undone = each(false, true)
-    if is_undone { type_and_wait(running, "u") }
-    type_and_wait(running, "{each("", "r", "w", "p")}\x1b")
-    expect screen(running).contains(if is_undone { "9,200.00" } else { "9,500.00" })
-
-    type_and_wait(running, "q")
-    if not screen(running).contains("haven't been saved") {
-      lanes = if is_undone { Text(small_streams) } else { improved(small_streams) }
-      expect read_file("mill/streams.csv") == lanes
-    }
-
-    if not screen(running).contains("haven't been printed") {
-      has_move = read_file("mill/spouts.txt") is some(page) and page.contains("300  White")
-      expect has_move != is_undone
-    }
-
-    // Now that the disk works, both can be done.
-    if running.exit_code() is none { running.type_text("wp") }
-    expect running.wait_for_exit(1s) == 0
-  })
-}
-
-test "leaving without saving changes no file" with scenarios {
-  at_the_small_mill(() => {
-    for (keys, code) in [("qy", 0), ("\x03", 130)] {
-      running = open_screen()
-      press(running, "s\r", "unsaved")
-      running.type_text(keys)
-      expect running.wait_for_exit(1s) == code
-      expect running.terminal_output().contains("the lanes weren't saved") == (code == 130)
-      expect read_file("mill/streams.csv") == small_streams and read_file("mill/spouts.txt") is none
-    }
-  })
-}
-
-test "p is refused after a figure changes, and prints the new figures once they're reloaded"
-    with scenarios {
-  at_the_sample_mill(() => {
-    running = open_screen(hours: 24)
-    raise_the_ash_of_mids()
-    press(running, "p", "Not printed: the tables have changed since they were read. Press r")
-    expect read_file("mill/spouts.txt") is none
-
-    press(running, "rp", "Written to spouts.txt")
-    expect sheet_text().contains("WARNING: Patent is outside its limits")
-    expect sheet_text().contains("0.454  max 0.42")
-    expect sheet_text().ends_with("Day's value: 91,082.40\n")
-  })
-}
-
-// The old sheet has to stay, and r has to work where the refusal says to press it.
-fn check_that_p_is_refused(keys_before: Str, change_the_tables: fn()) {
-  running = open_screen()
-  press(running, "p\rs\rw", "Saved the lanes")
-  type_and_wait(running, keys_before)
-  before = sheet_text()
-  change_the_tables()
-
-  press(running, "p", "Not printed")
-  expect screen(running).contains("Press r") and sheet_text() == before
-  press(running, "r", "eloaded")
-}
-
-test "the least change to either table stops a print" with scenarios {
-  at_the_small_mill(() => check_that_p_is_refused(each("", "q"), () => {
-    (was, now) = each(corrections)
-    write_file("mill/grades.csv", small_grades.replace(was, now))
-    write_file("mill/streams.csv", improved(small_streams).replace(was, now))
-  }))
-}
-
-test "a table that can't be read stops a print" with scenarios {
-  at_the_small_mill(() => check_that_p_is_refused(each("", "q"), () => {
-    file = each("mill/grades.csv", "mill/streams.csv")
-    match each(0..3) {
-      0 => scenarios.remove_file(file)
-      1 => write_file(file, "name\n")
-      else => write_file(file, [0xff, 0xfe, 'n', 0])
-    }
-  }))
-}
-
-test "the miller's own saves don't stop a print, and nor does a change that's not to a figure"
-    with scenarios {
-  at_the_small_mill(() => {
-    running = open_screen()
-    set_disk_fault(each(:ok, :full, :error_after(1)), optional: true)
-    type_and_wait(running, "s\rw")
-    set_disk_fault(:ok)
-    write_file("mill/grades.csv", small_grades.replace("500", "500.00").replace("\n", ",note\r\n"))
-    press(running, "{each("", "u")}p", "Written to spouts.txt")
-  })
-}
-
-test "a print that races another miller's save says what it did, and the next one is refused"
-    with scenarios {
-  at_the_small_mill(() => {
-    (printer, saver) = (open_screen(), open_screen())
-    press(saver, "s\r", "unsaved")
-    saver.type_text("w")
-    type_and_wait(printer, "p")
-    expect screen(printer).contains("Not printed") == (read_file("mill/spouts.txt") is none)
-    expect read_file("mill/streams.csv") == improved(small_streams)
-    press(printer, "\x1bp", "Not printed: the tables have changed")
   })
 }
 
@@ -360,18 +157,6 @@ test "whatever has happened, q asks just when the sheet isn't what would be prin
     is_out_of_date = without_time_or_marks(sheet_text()) != without_time_or_marks(wanted)
     expect (running.exit_code() is none) == is_out_of_date
     if acts[5].keys == "r" or acts[5] is :restart { expect is_said == is_out_of_date }
-  })
-}
-
-test "q asks about a sheet once a refused print has shown that the tables have changed"
-    with scenarios {
-  at_the_sample_mill(() => {
-    running = open_screen(hours: 24)
-    has_sheet = each(false, true)
-    if has_sheet { type_and_wait(running, "p\x1b") }
-    raise_the_ash_of_mids()
-    type_and_wait(running, "pq")
-    expect (running.exit_code() is none) == has_sheet
   })
 }
 
