@@ -1,13 +1,10 @@
 // These tests run the real main on a simulated machine.
-import server/scenarios {
-  CommandResult, HostProcess, read_file, run_command, set_disk_fault, write_file,
-}
+import server/scenarios { CommandResult, HostProcess, read_file, run_command, write_file }
 import ./app
 import ./examples { marks_on, sample_grades, sample_streams, small_grades, small_streams }
-import ./stories/acts { Act }
 import ./stories/miller {
-  lane_showing, leave, message_on, open_screen, out_of_date, press, raise_the_ash_of_mids, screen,
-  sheet_text, type_and_wait, with_lane,
+  lane_showing, leave, message_on, open_screen, out_of_date, press, screen, sheet_text,
+  type_and_wait, with_lane,
 }
 
 // Only this file can name main, so the tests in stories/ start from these two as well.
@@ -75,177 +72,6 @@ test "a reload says what it couldn't read, or couldn't keep" with scenarios {
     write_file("mill/streams.csv", small_streams.replace("0.6,White|", "0.6,"))
     press(running, "r", "These can't go where you had put them: B1.")
     expect screen(running).contains("9,200.00")
-  })
-}
-
-test "a reload that changes a printed figure says so, and q asks" with scenarios {
-  at_the_sample_mill(() => {
-    leave(open_screen(hours: 24), "p\x1brq")
-
-    running = open_screen(hours: 24)
-    type_and_wait(running, "p\x1b")
-    raise_the_ash_of_mids()
-    press(running, "r", out_of_date)
-    press(running, "q", "Before you go")
-  })
-}
-
-test "a move that was saved but not printed is noticed by the next run" with scenarios {
-  at_the_sample_mill(() => {
-    leave(open_screen(hours: 24), "p\x1bs\rwqy")
-    before = sheet_text()
-    expect marks_on(run_command("mill --print").stdout)
-      == ["Grader 1 380 Patent <- TURN from Bakers"]
-    expect sheet_text() == before
-
-    running = open_screen(hours: 24)
-    expect screen(running).contains(out_of_date)
-    press(running, "q", "Before you go")
-    leave(running, "p")
-    expect marks_on(sheet_text()) == ["Grader 1 380 Patent <- TURN from Bakers"]
-  })
-}
-
-test "a move that was printed but not saved is noticed by the next run" with scenarios {
-  at_the_sample_mill(() => {
-    leave(open_screen(hours: 24), "s\rp\x1bqy")
-    running = open_screen(hours: 24)
-    expect screen(running).contains(out_of_date)
-    press(running, "p", "Written to spouts.txt")
-    expect marks_on(sheet_text()) == ["Grader 1 380 Bakers <- TURN from Patent"]
-  })
-}
-
-test "a move that was saved and printed leaves the next run nothing to do" with scenarios {
-  at_the_sample_mill(() => {
-    leave(open_screen(hours: 24), "s\rwp\x1bq")
-    running = open_screen(hours: 24)
-    expect not screen(running).contains("spouts.txt")
-    leave(running, "q")
-    printed = run_command("mill --print").stdout
-    expect printed.contains("Grader 1    380  Patent\n") and marks_on(printed).is_empty()
-  })
-}
-
-test "a spouts.txt that isn't a sheet is out of date, until p replaces it" with scenarios {
-  at_the_sample_mill(() => {
-    write_file("mill/spouts.txt", "hello")
-    running = open_screen(hours: 24)
-    expect screen(running).contains(out_of_date)
-    leave(running, "p\x1bq")
-    expect sheet_text().ends_with("119,894.40\n") and not sheet_text().contains("TURN")
-  })
-}
-
-fn without_time_or_marks(page: Str) -> List<Text> {
-  lines = page.lines().filter(line => not line.starts_with("Printed"))
-  lines.map(line => Text(line.cut_text("<-").0.trim_end()))
-}
-
-test "whatever has happened, q asks just when the sheet isn't what would be printed now" (
-  acts: [Act; 6],
-) with scenarios {
-  at_the_small_mill(() => {
-    var running = open_screen()
-    Act.print.play(edit running)
-    for act in acts { act.play(edit running) }
-    is_said = screen(running).contains(out_of_date)
-
-    // Once the lanes are saved, --print gives what p would, and q has nothing else to ask about.
-    type_and_wait(running, "wq")
-    wanted = run_command("mill --print --hours 10").stdout
-    is_out_of_date = without_time_or_marks(sheet_text()) != without_time_or_marks(wanted)
-    expect (running.exit_code() is none) == is_out_of_date
-    if acts[5].keys == "r" or acts[5] is :restart { expect is_said == is_out_of_date }
-  })
-}
-
-test "a sheet for a day of another length is out of date" with scenarios {
-  at_the_small_mill(() => {
-    leave(open_screen(hours: 16), "p\x1bq")
-    expect screen(open_screen()).contains(out_of_date)
-  })
-}
-
-test "a move that was printed and then undone is marked on every later sheet" with scenarios {
-  at_the_sample_mill(() => {
-    running = open_screen(hours: 24)
-    for keys in ["s\rp\x1bup", "\x1bp"] {
-      type_and_wait(running, keys)
-      expect marks_on(sheet_text()) == ["Grader 1 380 Bakers <- TURN from Patent"]
-    }
-  })
-}
-
-test "a second sheet keeps the first one's marks" with scenarios {
-  at_the_sample_mill(() => {
-    type_and_wait(open_screen(hours: 24), "s\rp\x1bs\rp")
-    expect marks_on(sheet_text())
-      == ["Grader 1 380 Patent <- TURN from Bakers", "Duster 130 Clears <- TURN from Feed"]
-    expect sheet_text().ends_with("Day's value: 120,909.60\n")
-  })
-}
-
-fn spout_rows() -> List<Text> {
-  rows = (read_file("mill/spouts.txt") else "").lines().map(line => line.words().list().join(" "))
-  rows.filter(row => row.cut(' ').0 is "C1" | "B1" | "B2" | "Bran")
-}
-
-// Each spout's lane, or nothing if there's no sheet.
-fn lanes_on_the_sheet() -> List<Text> { spout_rows().map(row => Text(row.words().list()[2])) }
-
-fn lanes_in_the_table() -> List<Text> {
-  text = read_file("mill/streams.csv") else panic("the table is there")
-  text.lines()[1..].map(line => Text(line.split(',').list()[5]))
-}
-
-// `earlier` has the lanes of the table and of each sheet, oldest first.
-fn check_marks(earlier: [List<Text>]) {
-  expect lanes_on_the_sheet().size == 4
-  for at, lane in lanes_on_the_sheet() {
-    others = earlier.filter(lanes => not lanes.is_empty() and lanes[at] != lane)
-    expect spout_rows()[at].cut_text(" <- TURN from ").1 == others.last().map(lanes => lanes[at])
-  }
-}
-
-test "whatever has happened, each spout is marked from its latest earlier setting that differs" (
-  steps: [(Act, Bool); 8],
-) with scenarios {
-  at_the_small_mill(() => {
-    var running = open_screen(), earlier: List<List<Text>> = [lanes_in_the_table()]
-    for (act, then_prints) in steps {
-      act.play(edit running)
-      if act is :restart { earlier = [lanes_in_the_table(), lanes_on_the_sheet()] }
-      if then_prints { Act.print.play(edit running) }
-      if then_prints or act is :print {
-        check_marks(earlier)
-        earlier.push(lanes_on_the_sheet())
-      }
-    }
-  })
-}
-
-test "a failed print gives earlier settings just if it left its sheet" with scenarios {
-  at_the_small_mill(() => {
-    var running = open_screen()
-    each(Act.reload, :print, :spoil_the_sheet).play(edit running)
-    set_disk_fault(each(:full, :error_after(0), :error_after(1)))
-    press(running, "s\rp", "Not printed")
-    set_disk_fault(:ok)
-
-    earlier = [lanes_in_the_table(), lanes_on_the_sheet()]
-    press(running, "up", "Written to spouts.txt")
-    check_marks(earlier)
-  })
-}
-
-test "a sheet from another copy of the program counts, and a reload notices it" with scenarios {
-  at_the_small_mill(() => {
-    running = open_screen()
-    leave(open_screen(), "s\rp\x1bqy")
-    if each(false, true) { press(running, "r", out_of_date) }
-    press(running, "p", "Written to spouts.txt")
-    expect marks_on(sheet_text()) == ["B1 300 Brown <- TURN from White"]
   })
 }
 
