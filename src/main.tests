@@ -1,10 +1,8 @@
 // These tests run the real main on a simulated machine.
-import server/scenarios { CommandResult, HostProcess, read_file, run_command, write_file }
-import ./app
+import server/scenarios { CommandResult, read_file, run_command, write_file }
 import ./examples { marks_on, sample_grades, sample_streams, small_grades, small_streams }
 import ./stories/miller {
-  lane_showing, leave, message_on, open_screen, out_of_date, press, screen, sheet_text,
-  type_and_wait, with_lane,
+  lane_showing, leave, open_screen, out_of_date, press, screen, sheet_text, type_and_wait,
 }
 
 // Only this file can name main, so the tests in stories/ start from these two as well.
@@ -60,85 +58,6 @@ test "it says so if there's no terminal" with scenarios {
   at_the_small_mill(() => {
     ended = run_command("mill")
     expect ended.exit_code == 1 and ended.stderr.contains("can't use the terminal")
-  })
-}
-
-test "a reload says what it couldn't read, or couldn't keep" with scenarios {
-  at_the_small_mill(() => {
-    running = open_screen()
-    write_file("mill/streams.csv", "name\n")
-    press(running, "s\rr", "Not reloaded: streams.csv: it needs a column named flow")
-    expect screen(running).contains("9,500.00")
-    write_file("mill/streams.csv", small_streams.replace("0.6,White|", "0.6,"))
-    press(running, "r", "These can't go where you had put them: B1.")
-    expect screen(running).contains("9,200.00")
-  })
-}
-
-// Grader 1 is the fourth stream in Bakers.
-const lock_grader_1 = "ljjjx"
-
-test "a locked spout isn't suggested or picked up, and q has nothing to ask" with scenarios {
-  at_the_sample_mill(() => {
-    running = open_screen(hours: 24)
-    press(running, lock_grader_1, "Grader 1 locked")
-    press(running, "s", "Suggestion 1 of 10")
-    expect screen(running).contains("Move Duster from Feed to Clears")
-    expect screen(running).contains("Would be 120,362.40 (+468.00)")
-    press(running, "\x1bb1", "Turn Duster from Feed to Clears")
-    press(running, "\x1bhh ", "Can't pick it up: Grader 1 is locked.")
-    leave(running, "q")
-  })
-}
-
-test "a lock stops u, lasts through a reload, and ends with the run" with scenarios {
-  at_the_sample_mill(() => {
-    running = open_screen(hours: 24)
-    press(running, "s\rxu", "Can't undo: Grader 1 is locked.")
-    press(running, "r", "Reloaded the tables.")
-    expect screen(running).contains("\nGrader 1 locked")
-    press(running, "u", "Can't undo: Grader 1 is locked.")
-    press(running, "xu", "Day's value 119,894.40")
-    leave(running, "xq")
-    expect not screen(open_screen(hours: 24)).contains("locked")
-  })
-}
-
-test "a plan is one change, which one u takes back" with scenarios {
-  at_the_sample_mill(() => {
-    running = open_screen(hours: 24)
-    press(running, "b", "Would be 122,640.00 (+2,745.60)")
-    expect screen(running).contains("best possible · 8 turns")
-    expect screen(running).contains("0.0 t now, 0.0 t afterwards")
-    press(running, "\rb", "already the best")
-    press(running, "\x1bu", "Day's value 119,894.40")
-    leave(running, "q")
-  })
-}
-
-test "the sheet marks the spouts of the plan that was accepted, and no others" with scenarios {
-  at_the_sample_mill(() => {
-    running = open_screen(hours: 24)
-    for (keys, value) in [("b2", "121,032.00"), ("3", "121,780.80"), ("0", "122,640.00")] {
-      press(running, keys, "Would be {value}")
-    }
-
-    press(running, "\x1b", "Day's value 119,894.40")
-    press(running, "b2\rp", "Written to spouts.txt")
-    expect marks_on(sheet_text())
-      == ["Break 5 120 Clears <- TURN from Feed", "Grader 2 210 Bakers <- TURN from Clears"]
-  })
-}
-
-test "a plan's turns are saved like any others, and a reload makes them separate moves"
-    with scenarios {
-  at_the_sample_mill(() => {
-    running = open_screen(hours: 24)
-    press(running, "b2\rr", "Reloaded the tables.")
-    expect screen(running).contains("Day's value 121,032.00")
-    press(running, "uw", "Saved the lanes")
-    expect read_file("mill/streams.csv")
-      == sample_streams.replace("1.62,Clears|Feed,Feed", "1.62,Clears|Feed,Clears")
   })
 }
 
@@ -269,98 +188,6 @@ test "g only follows another miller's sheet once it has been read" with scenario
     print_without_saving()
     press(running, "g", "already as on the sheet")
     press(running, "rg", "Day's value 121,032.00")
-  })
-}
-
-// Returns what r says of this table of streams.
-fn reload_with(running: HostProcess, streams: Str) -> Text {
-  write_file("mill/streams.csv", streams)
-  type_and_wait(running, "r")
-  message_on(running)
-}
-
-const reloaded = "Reloaded the tables."
-
-test "a reload names the spouts of a saved plan that an older table turns back" with scenarios {
-  at_the_sample_mill(() => {
-    running = open_screen(hours: 24)
-    type_and_wait(running, "b\rwp\x1b")
-    expect screen(running).contains("Day's value 122,640.00")
-    older = sample_streams.replace("2050", "2060")
-    expect reload_with(running, older)
-      == "{reloaded} {app.old_sheet} The table turned 8 spouts: Break 1, Break 4, Break 5,"
-        + " Sizing 1, Sizing 2, Mids 1b, Mids 4, Duster."
-    expect screen(running).contains("119,940.00") and not screen(running).contains("unsaved")
-    expect reload_with(running, older) == "{reloaded} {app.old_sheet}"
-  })
-}
-
-test "another order, another case or the miller's own lane in the table turns nothing"
-    with scenarios {
-  at_the_sample_mill(() => {
-    running = open_screen(hours: 24)
-    type_and_wait(running, "s\r")
-    write_file("mill/grades.csv", sample_grades.replace("Clears", "CLEARS"))
-    edited = sample_streams.replace("2050", "2060").replace("Clears", "CLEARS")
-    rows = edited.lines()
-    streams = "{rows[0]}\n{rows[1..].reversed().join("\n")}"
-    expect reload_with(running, streams) == reloaded
-    expect screen(running).contains("120,487.20") and screen(running).contains("unsaved")
-    expect reload_with(running, with_lane(streams, "Grader 1", "Patent")) == reloaded
-    expect not screen(running).contains("unsaved")
-  })
-}
-
-// The cursor starts on it.
-const lock_sizing_2 = "x"
-
-test "a reload says that a spout that it turned is locked" with scenarios {
-  at_the_sample_mill(() => {
-    running = open_screen(hours: 24)
-    type_and_wait(running, lock_sizing_2)
-    expect reload_with(running, with_lane(sample_streams, "Sizing 2", "Biscuit"))
-      == "{reloaded} The table turned 1 spout: Sizing 2 (locked)."
-    expect screen(running).contains("119,160.00") and screen(running).contains("Sizing 2 locked")
-  })
-}
-
-test "a reload names a locked stream that's gone, and locks it again when it's back"
-    with scenarios {
-  at_the_sample_mill(() => {
-    running = open_screen(hours: 24)
-    type_and_wait(running, lock_sizing_2)
-    without = sample_streams.lines().filter(row => not row.starts_with("Sizing 2")).join("\n")
-    edited = each(sample_streams.replace("Sizing 2", "Sizing 2a"), without)
-    expect reload_with(running, edited) == "{reloaded} 1 stream that was locked is gone: Sizing 2."
-    expect reload_with(running, edited) == reloaded and not screen(running).contains("lock")
-
-    expect reload_with(running, sample_streams.replace("Sizing 2", "SIZING 2")) == reloaded
-    expect screen(running).contains("SIZING 2 locked")
-    press(running, "b", "best possible · 9 turns")
-    press(running, "\r", "Day's value 122,596.80")
-    expect lane_showing(running, "SIZING 2") == "Patent"
-
-    // A reload takes the cursor back to it.
-    type_and_wait(running, "urx")
-    for streams in [without, Text(sample_streams)] {
-      expect reload_with(running, streams) == reloaded and not screen(running).contains("lock")
-    }
-  })
-}
-
-test "a reload names the newer lane that an unsaved move wins over" with scenarios {
-  at_the_sample_mill(() => {
-    running = open_screen(hours: 24)
-    type_and_wait(running, " l\r")
-    newer = with_lane(with_lane(sample_streams, "Sizing 2", "Biscuit"), "Duster", "Clears")
-    write_file("mill/streams.csv", newer)
-    press(running, "w", "Not saved")
-    expect reload_with(running, newer)
-      == "{reloaded} The table turned 1 spout: Duster."
-        + " Your lane was kept for 1 stream: Sizing 2 (the table has Biscuit)."
-    expect screen(running).contains("119,872.80") and screen(running).contains("unsaved")
-    press(running, "w", "Saved the lanes")
-    expect read_file("mill/streams.csv") == with_lane(newer, "Sizing 2", "Bakers")
   })
 }
 

@@ -5,6 +5,7 @@ import server/scenarios { HostProcess, becomes_true, read_file, start_command, w
 import ../examples { sample_streams }
 
 pub const out_of_date = "spouts.txt is out of date."
+pub const reloaded = "Reloaded the tables."
 
 pub fn open_screen(hours: Int = 10) -> HostProcess {
   running = start_command("mill --hours {hours}", has_terminal: true)
@@ -26,6 +27,13 @@ pub fn type_and_wait(running: HostProcess, keys: Str) {
 pub fn leave(running: HostProcess, keys: Str) {
   running.type_text(keys)
   expect running.wait_for_exit(10s) == 0
+}
+
+// Returns what r says of this table of streams.
+pub fn reload_with(running: HostProcess, streams: Str) -> Text {
+  write_file("mill/streams.csv", streams)
+  type_and_wait(running, "r")
+  message_on(running)
 }
 
 pub fn screen(running: HostProcess) -> Text {
