@@ -1,6 +1,6 @@
 // Starting and stopping the real main, on a simulated machine. What it does between is in stories/.
-import server/scenarios { CommandResult, run_command, write_file }
-import ./examples { sample_grades, sample_streams, small_grades, small_streams }
+import server/scenarios { CommandResult, read_file, run_command, write_file }
+import ./examples { marks_on, sample_grades, sample_streams, small_grades, small_streams }
 import ./stories/miller { open_screen }
 
 // Only this file can name main, so the tests in stories/ start from these two as well.
@@ -19,6 +19,20 @@ test "--print prints the settings, for a whole day unless it's told the hours" w
     expect printed.stdout.ends_with("Day's value: 9,200.00\n")
     expect run_command("mill --print").stdout.ends_with("Day's value: 22,080.00\n")
     for hours in ["0", "24.01", "x"] { expect run_command("mill --hours {hours}").exit_code == 2 }
+  })
+}
+
+test "--print for a short day warns of each order, marks nothing and writes no file"
+    with scenarios {
+  at_the_sample_mill(() => {
+    page = run_command("mill --hours 7.5 --print").stdout
+    expect page.contains("a day of 7.5 hours") and page.ends_with("Day's value: 37,467.00\n")
+    for grade in ["Patent", "Bakers", "Biscuit", "Clears"] {
+      expect page.contains("WARNING: {grade} is short of its order.\n")
+    }
+
+    expect marks_on(page).is_empty() and read_file("mill/spouts.txt") is none
+    expect read_file("mill/streams.csv") == sample_streams
   })
 }
 

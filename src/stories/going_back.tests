@@ -171,3 +171,13 @@ test "g refuses a sheet that lists a spout twice, but not one with a note" with 
     press(running, "rg", "Every stream is already as on the sheet.")
   })
 }
+
+test "g refuses a second sheet or a second row even if they agree with the first" with scenarios {
+  at_the_sample_mill(() => {
+    running = open_screen(hours: 24)
+    press(running, "p\x1bs\r", "Day's value 120,441.60")
+    write_file("mill/spouts.txt", sheet_text() + each(sheet_text(), "grader 1 bakers\n"))
+    press(running, "rg", cannot_tell)
+    expect screen(running).contains("Day's value 120,441.60")
+  })
+}

@@ -1,9 +1,10 @@
 // Locking a spout with x, and what a reload does to the lock.
 import server/scenarios
-import ../examples { sample_streams }
+import ../examples { marks_on, sample_streams }
 import ../main { at_the_sample_mill }
 import ./miller {
-  lane_showing, leave, open_screen, press, reload_with, reloaded, screen, type_and_wait, with_lane,
+  lane_showing, leave, open_screen, press, reload_with, reloaded, screen, sheet_text, type_and_wait,
+  with_lane,
 }
 
 // Grader 1 is the fourth stream in Bakers.
@@ -11,6 +12,10 @@ const lock_grader_1 = "ljjjx"
 
 // The cursor starts on it.
 const lock_sizing_2 = "x"
+
+fn without_sizing_2() -> Text {
+  sample_streams.lines().filter(row => not row.starts_with("Sizing 2")).join("\n")
+}
 
 test "a locked spout isn't suggested or picked up, and q has nothing to ask" with scenarios {
   at_the_sample_mill(() => {
@@ -53,7 +58,7 @@ test "a reload names a locked stream that's gone, and locks it again when it's b
   at_the_sample_mill(() => {
     running = open_screen(hours: 24)
     type_and_wait(running, lock_sizing_2)
-    without = sample_streams.lines().filter(row => not row.starts_with("Sizing 2")).join("\n")
+    without = without_sizing_2()
     edited = each(sample_streams.replace("Sizing 2", "Sizing 2a"), without)
     expect reload_with(running, edited) == "{reloaded} 1 stream that was locked is gone: Sizing 2."
     expect reload_with(running, edited) == reloaded and not screen(running).contains("lock")
@@ -69,5 +74,19 @@ test "a reload names a locked stream that's gone, and locks it again when it's b
     for streams in [without, Text(sample_streams)] {
       expect reload_with(running, streams) == reloaded and not screen(running).contains("lock")
     }
+  })
+}
+
+test "a locked stream that comes back in another lane is new, so only the sheet speaks of it"
+    with scenarios {
+  at_the_sample_mill(() => {
+    running = open_screen(hours: 24)
+    type_and_wait(running, lock_sizing_2)
+    expect reload_with(running, without_sizing_2())
+      == "{reloaded} 1 stream that was locked is gone: Sizing 2."
+    expect reload_with(running, with_lane(sample_streams, "Sizing 2", "Biscuit")) == reloaded
+    expect screen(running).contains("119,160.00") and screen(running).contains("Sizing 2 locked")
+    press(running, "p", "Written to spouts.txt")
+    expect marks_on(sheet_text()) == ["Sizing 2 340 Biscuit <- TURN from Patent"]
   })
 }

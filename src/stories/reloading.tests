@@ -3,7 +3,9 @@ import server/scenarios { read_file, write_file }
 import ../app
 import ../examples { sample_grades, sample_streams, small_streams }
 import ../main { at_the_sample_mill, at_the_small_mill }
-import ./miller { open_screen, press, reload_with, reloaded, screen, type_and_wait, with_lane }
+import ./miller {
+  lane_showing, open_screen, press, reload_with, reloaded, screen, type_and_wait, with_lane,
+}
 
 test "a reload says what it couldn't read, or couldn't keep" with scenarios {
   at_the_small_mill(() => {
@@ -60,5 +62,34 @@ test "a reload names the newer lane that an unsaved move wins over" with scenari
     expect screen(running).contains("119,872.80") and screen(running).contains("unsaved")
     press(running, "w", "Saved the lanes")
     expect read_file("mill/streams.csv") == with_lane(newer, "Sizing 2", "Bakers")
+  })
+}
+
+test "a renamed grade turns its spouts, is a newer lane for a move from it, and loses a move to it"
+    with scenarios {
+  at_the_sample_mill(() => {
+    running = open_screen(hours: 24)
+    type_and_wait(running, "b2\r")
+    write_file("mill/grades.csv", sample_grades.replace("Clears", "Seconds"))
+    expect reload_with(running, sample_streams.replace("Clears", "Seconds"))
+      == "{reloaded} The table turned 4 spouts: Break 4, Mids 6, Mids 7, Tailings."
+        + " Your lane was kept for 1 stream: Grader 2 (the table has Seconds)."
+        + " These can't go where you had put them: Break 5."
+    expect screen(running).contains("120,600.00") and screen(running).contains("unsaved")
+  })
+}
+
+test "a reload may keep half of a swap, which u then takes back" with scenarios {
+  at_the_sample_mill(() => {
+    running = open_screen(hours: 24)
+    press(running, " lj", "Swap Sizing 2 (Patent) with Break 1 (Bakers)")
+    press(running, "\r", "Day's value 120,153.60")
+    shorter = sample_streams.replace("0.52,Bakers|Clears|Patent", "0.52,Bakers|Clears")
+    expect reload_with(running, shorter)
+      == "{reloaded} These can't go where you had put them: Break 1."
+    expect screen(running).contains("Day's value 119,404.80")
+    for name in ["Sizing 2", "Break 1"] { expect lane_showing(running, name) == "Bakers" }
+    press(running, "u", "Day's value 119,894.40")
+    expect not screen(running).contains("unsaved")
   })
 }

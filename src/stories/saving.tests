@@ -1,11 +1,12 @@
 // Saving the lanes with w, while other programs write the tables and the disk fails.
+import file_details
 import io
 import sim
 import server/scenarios {
   becomes_true, main_host, power_loss, read_file, set_disk_fault, write_file,
 }
-import ../examples { small_grades, small_streams }
-import ../main { at_the_small_mill }
+import ../examples { sample_streams, small_grades, small_streams }
+import ../main { at_the_sample_mill, at_the_small_mill }
 import ./miller { improved, open_screen, press, screen }
 
 test "w saves the lanes, each time, and they last through a power cut" with scenarios {
@@ -40,6 +41,27 @@ test "newer figures aren't overwritten, and reloading them keeps the miller's mo
 
     write_file("mill/grades.csv", small_grades.replace("0.5", "0.4"))
     press(running, "uw", "Not saved: the tables have changed")
+  })
+}
+
+test "a table that's a link is read, but nothing is saved through it" with scenarios {
+  at_the_sample_mill(() => {
+    write_file("mill/lab.csv", sample_streams)
+    scenarios.remove_file("mill/streams.csv")
+    main_host().run_function(() => {
+      file_details.make_symlink("lab.csv", "mill/streams.csv") catch _ { panic("the name is free") }
+    })
+
+    running = open_screen(hours: 24)
+    expect screen(running).contains("Day's value 119,894.40")
+    press(running, "s\rw", "Not saved")
+    expect screen(running).contains("120,441.60") and screen(running).contains("unsaved")
+    expect read_file("mill/lab.csv") == sample_streams
+    target = main_host().run_function(() => {
+      file_details.link_target("mill/streams.csv") catch _ { panic("it's no longer a link") }
+    })
+
+    expect target == "lab.csv"
   })
 }
 
