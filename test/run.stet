@@ -191,8 +191,10 @@ fn figure_before(screen: Str, words: Str) -> F64 {
   figure.replace(",", "").to_float() else panic("no figure comes before {words} in {screen}")
 }
 
-// The tonnes that the plan on the screen leaves unfilled, minus its value, and its turns.
-fn rank_of(screen: Str) -> (F64, F64, F64) {
+// The tonnes that a plan leaves unfilled, minus its value, and its turns.
+type Rank = (F64, F64, F64)
+
+fn rank_of(screen: Str) -> Rank {
   (
     figure_before(screen, " t afterwards"),
     -figure_before(screen, " ("),
@@ -215,6 +217,20 @@ fn set_up_twice_the_sample() {
   set_up_mill(grade_rows, sample_streams + copies.join(""))
 }
 
+// With each limit from 1 to 9, and then with none.
+const plans_for_twice_the_sample: List<(Text, Rank)> = [
+  ("best possible", (15.5, -240_652.8, 1.0)),
+  ("best possible", (12.7, -240_091.2, 2.0)),
+  ("best possible", (7.4, -241_838.4, 3.0)),
+  ("best possible", (7.0, -241_910.4, 4.0)),
+  ("best possible", (6.4, -242_476.8, 5.0)),
+  ("best found", (3.4, -242_913.6, 6.0)),
+  ("best found", (3.0, -243_614.4, 7.0)),
+  ("best found", (3.0, -243_614.4, 7.0)),
+  ("best found", (0.5, -243_921.6, 9.0)),
+  ("best found", (0.5, -243_921.6, 9.0)),
+]
+
 fn more_turns_are_no_worse() {
   set_up_twice_the_sample()
   var run = Run.start(3s)
@@ -226,16 +242,16 @@ fn more_turns_are_no_worse() {
   run.leave("\x1bq")
 
   ranks = screens.map(screen => rank_of(screen))
-  if ranks[..3] != [(15.5, -240_652.8, 1.0), (12.7, -240_091.2, 2.0), (7.4, -241_838.4, 3.0)]
-      or not screens[..3].all(screen => screen.contains("best possible")) {
-    panic("the first three limits aren't settled: {ranks}")
+  for at, (called, rank) in plans_for_twice_the_sample {
+    if ranks[at] != rank or not screens[at].contains(called) {
+      panic("the plan should be {called} at {rank}, but it showed {screens[at]}")
+    }
   }
 
   for at in 1..ranks.size {
     if ranks[at - 1] < ranks[at] { panic("a higher limit gave a worse plan: {ranks}") }
   }
 
-  if ranks[9].0 > 0.5 { panic("no limit leaves {ranks[9].0} t unfilled") }
   if screens[9] != first { panic("b gave another plan after the limits") }
 }
 
