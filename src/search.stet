@@ -12,9 +12,13 @@ pub type Turns = Int where 1 <= it <= highest_limit
 const highest_limit = 9
 
 // The search counts its work, in lanes and routes looked at, and never reads a clock. So it stops
-// at the same place on any machine.
+// at the same place on any machine. Changing any charge or share of work can change the plans that
+// are only "best found".
 pub const usual_work = 20_000_000
 const work_for_a_part = 50_000
+
+// Judging a move or a swap looks at two lanes, each before it and after it.
+const work_for_a_change = 4
 
 // If there are no more arrangements than this, it does all the work that they take.
 const always_settled = 1_000_000
@@ -141,7 +145,8 @@ type Search {
   lanes: List<Lane>,
   loads: List<Load>,
   turns: Int = 0,
-  best: List<Lane>,
+  // The best arrangement so far.
+  best_lanes: List<Lane>,
   best_rank: Rank? = none,
   work_done: Int = 0,
 }
@@ -157,7 +162,7 @@ fn Search.new(mill: Mill, most_turns: Int) -> Search {
   }
 
   feed_price = goals[mill.feed()].price
-  Search { goals, feed_price, most_turns, lanes: mill.lanes(), loads, best: mill.lanes() }
+  Search { goals, feed_price, most_turns, lanes: mill.lanes(), loads, best_lanes: mill.lanes() }
 }
 
 fn Search.shift(edit self, spout: Spout, from: Route, to: Route) {
@@ -178,11 +183,11 @@ fn Search.consider(edit self) {
   }
 
   rank: Rank = (unfilled, -value, @turns)
-  if @best_rank is some(so_far) and (so_far < rank or (so_far == rank and @best <= @lanes)) {
+  if @best_rank is some(so_far) and (so_far < rank or (so_far == rank and @best_lanes <= @lanes)) {
     return
   }
 
-  @best = @lanes
+  @best_lanes = @lanes
   @best_rank = rank
 }
 
@@ -240,10 +245,12 @@ fn Search.bound(self, open: [Spout], leeway: Leeway) -> Rank? {
 // arrangement at most once, by turning its spouts in this list's order. Returns false if it gave
 // up, because the work done had reached `stop_at`.
 fn Search.explore(edit self, open: [Spout], stop_at: Int?) -> Bool {
-  @branch(open, leeways_of(open, @loads.size), stop_at)
+  @explore_from(open, leeways_of(open, @loads.size), stop_at)
 }
 
-fn Search.branch(edit self, open: [Spout], leeways: [Leeway], stop_at: Int?) -> Bool {
+// The recursive part of `explore`, which goes on from the turns that have been made so far. It's
+// handed each open spout's leeway, so that those are only worked out once.
+fn Search.explore_from(edit self, open: [Spout], leeways: [Leeway], stop_at: Int?) -> Bool {
   @consider()
   if @turns >= @most_turns { return true }
   for at, spout in open {
@@ -254,7 +261,7 @@ fn Search.branch(edit self, open: [Spout], leeways: [Leeway], stop_at: Int?) -> 
 
     for other in spout.others() {
       @shift(spout, spout.home(), other)
-      is_finished = @branch(open[at + 1..], leeways[at + 1..], stop_at)
+      is_finished = @explore_from(open[at + 1..], leeways[at + 1..], stop_at)
       @shift(spout, other, spout.home())
       if not is_finished { return false }
     }
@@ -274,20 +281,26 @@ fn Search.arrange(edit self, spouts: [Spout], lanes: [Lane]) {
 // Considers where taking the top suggestion again and again would lead, so that the plan is no
 // worse. It leaves `mill` where it stopped, for a higher limit to go on from.
 fn Search.follow_suggestions(edit self, edit mill: Mill, locks: Locks, spouts: [Spout], work: Int) {
-  size = mill.streams.size
   stop_at = @work_done + work
   loop {
     @arrange(spouts, mill.lanes())
     if @turns > @most_turns { return }
     @consider()
 
-    if size > always_followed and @work_done >= stop_at { return }
+    if mill.streams.size > always_followed and @work_done >= stop_at { return }
     top = advice.suggestions(mill, locks).first() else return
-    @work_done += 4 * size * (size + mill.products.size)
+    @work_done += work_for_suggestions(mill)
 
     // allow(slow-guard): it only looks through two spouts' reach.
     mill.apply(top.change)
   }
+}
+
+// Listing the suggestions doesn't count its own work, so it's charged as if it swapped each stream
+// with every stream, and moved it to every lane.
+fn work_for_suggestions(mill: Mill) -> Int {
+  changes = mill.streams.size * (mill.streams.size + mill.products.size)
+  work_for_a_change * changes
 }
 
 // Improves on the best so far, by searching one small part of the mill after another. The seed
@@ -298,7 +311,7 @@ fn Search.improve(edit self, spouts: [Spout], work: Int, seed: Int) {
   while @work_done < stop_at {
     part = @choose_part(spouts, edit rng)
     @work_done += spouts.size
-    var start = copy @best
+    var start = copy @best_lanes
     for spout in part { start[spout.stream] = spout.home().lane }
     @arrange(spouts, start)
     _ = @explore(part, @work_done + work_for_a_part)
@@ -315,7 +328,7 @@ fn Search.choose_part(self, spouts: [Spout], edit rng: random.Rng) -> List<Spout
   var turned_to_add = 2
   for at in order {
     spout = spouts[at]
-    (now, home) = (@best[spout.stream], spout.home().lane)
+    (now, home) = (@best_lanes[spout.stream], spout.home().lane)
     is_near = lanes.is_empty() or lanes.has(now)
     if is_near and lanes.size < lane_count {
       lanes.push_unique(now)
@@ -335,6 +348,40 @@ fn Search.choose_part(self, spouts: [Spout], edit rng: random.Rng) -> List<Spout
   part.sorted_by(spout => -spout.home().load.weight)
 }
 
+// The work that each stage of `Search.run` may do. With none, exploring does all that it takes.
+data Budget { exploring: Int?, following: Int, improving: Int }
+
+// Explores from the arrangement that has these spouts at home. If that gives up, it looks for good
+// arrangements in two cheaper ways. Returns whether it ruled out anything better than its best.
+fn Search.run(
+  edit self,
+  spouts: [Spout],
+  edit followed: Mill,
+  locks: Locks,
+  budget: Budget,
+  seed: Int,
+) -> Bool {
+  if @explore(spouts, budget.exploring.map(work => @work_done + work)) { return true }
+  @follow_suggestions(edit followed, locks, spouts, budget.following)
+  @improve(spouts, budget.improving, seed)
+  false
+}
+
+// The limits of a climb have to share the time. A full try at one is allowed all of `work`.
+const full_tries_in_a_climb = 3
+const short_tries_in_a_full_try = 20
+const cheaper_stages_in_a_full_try = 5
+
+// A limit only gets a short try if the one below it wasn't settled, or if those below it took long.
+fn budget_in_climb(work: Int, work_done: Int, is_lower_settled: Bool) -> Budget {
+  gets_full_try = is_lower_settled and work_done < full_tries_in_a_climb * work
+  Budget {
+    exploring: if gets_full_try { work } else { work / short_tries_in_a_full_try },
+    following: work / cheaper_stages_in_a_full_try,
+    improving: work / cheaper_stages_in_a_full_try,
+  }
+}
+
 // Each stream's lane, and whether the search ruled out anything better.
 pub data Found { lanes: List<Lane>, is_best_possible: Bool }
 
@@ -345,18 +392,11 @@ fn climb(mill: Mill, locks: Locks, spouts: [Spout], most_turns: Turns, work: Int
   for limit in 1..=most_turns {
     search.most_turns = limit
     search.arrange(spouts, mill.lanes())
-
-    // The limits have to share the time. So one only gets a short try if the one below it wasn't
-    // settled, or if those below it took long.
-    allowed = if is_settled and search.work_done < 3 * work { work } else { work / 20 }
-    is_settled = search.explore(spouts, search.work_done + allowed)
-    if not is_settled {
-      search.follow_suggestions(edit followed, locks, spouts, work / 5)
-      search.improve(spouts, work / 5, seed: limit)
-    }
+    budget = budget_in_climb(work, search.work_done, is_settled)
+    is_settled = search.run(spouts, edit followed, locks, budget, seed: limit)
   }
 
-  Found { lanes: search.best, is_best_possible: is_settled }
+  Found { lanes: search.best_lanes, is_best_possible: is_settled }
 }
 
 // Looks for the best arrangement within the limit. What it finds never ranks below what it would
@@ -366,15 +406,16 @@ pub fn best(mill: Mill, locks: Locks, limit: Limit, work: Int = usual_work) -> F
   is_small = are_few(spouts)
   if limit is some(most) and not is_small { return climb(mill, locks, spouts, most, work) }
 
-  // No lower limit can beat the best possible, so they're only tried if this gives up.
   var search = Search.new(mill, limit else spouts.size), followed = copy mill
-  is_best_possible = search.explore(spouts, if is_small { none } else { work })
+  exploring: Int? = if is_small { none } else { work }
+  budget = Budget { exploring, following: work, improving: work }
+  is_best_possible = search.run(spouts, edit followed, locks, budget, seed: 0)
+
+  // No lower limit can beat the best possible, so they're only tried if that gave up.
   if not is_best_possible {
-    search.follow_suggestions(edit followed, locks, spouts, work)
-    search.improve(spouts, work, seed: 0)
     search.arrange(spouts, climb(mill, locks, spouts, highest_limit, work).lanes)
     search.consider()
   }
 
-  Found { lanes: search.best, is_best_possible }
+  Found { lanes: search.best_lanes, is_best_possible }
 }

@@ -2,8 +2,8 @@ import ./examples { Sketch, Step, brown, feed, mill_with, random_mill, stream, w
 import ./mill { Stream }
 import ./units { Thousandths }
 
-// A slow model, written from the ticket. It blends every lane again for each arrangement, of a mill
-// whose day has ten hours.
+// A slow model of how README.md ranks plans, which shares no code with the search. It blends every
+// lane again for each arrangement, of a mill whose day has ten hours.
 data Judged { is_within: Bool, filled: Int, unfilled: Int, value: i128 }
 
 fn judge(mill: Mill, lanes: [Lane], lane: Lane) -> Judged {
@@ -67,7 +67,7 @@ fn best_within(ranked: [Standing], most_turns: Int) -> List<Lane> {
 }
 
 // These mills are small, so the search has to finish however little work it's allowed.
-fn best_lanes(mill: Mill, locks: Locks, most_turns: Turns) -> List<Lane> {
+fn settled_lanes(mill: Mill, locks: Locks, most_turns: Turns) -> List<Lane> {
   found = best(mill, locks, most_turns, work: 0)
   expect found.is_best_possible
   found.lanes
@@ -81,7 +81,7 @@ test "the search finds the arrangement that trying them all does" (
   locks = Set.of(locked.first_items(2).map(at => Size(at)))
   ranked = standings(mill, locks, 6)
   for most_turns in 1..=6 {
-    expect best_lanes(mill, locks, most_turns) == best_within(ranked, most_turns)
+    expect settled_lanes(mill, locks, most_turns) == best_within(ranked, most_turns)
   }
 }
 
@@ -89,7 +89,7 @@ test "it does so too where limits are tight, orders are short and grades are off
   mill = random_mill(seed, streams: 7, grades: 3, most_reach: 3)
   ranked = standings(mill, Set(), 7)
   for most_turns in 1..=7 {
-    expect best_lanes(mill, Set(), most_turns) == best_within(ranked, most_turns)
+    expect settled_lanes(mill, Set(), most_turns) == best_within(ranked, most_turns)
   }
 }
 
@@ -99,13 +99,13 @@ test "a plan is judged as it's finished, though each turn alone would do harm" {
     stream("B1", 600, 13, 0.2, brown),
     stream("B2", 600, 11, 0.8, brown),
   ])
-  expect best_lanes(mill, Set(), 2) == mill.lanes()
-  expect best_lanes(mill, Set(), 3) == [brown, white, white]
+  expect settled_lanes(mill, Set(), 2) == mill.lanes()
+  expect settled_lanes(mill, Set(), 3) == [brown, white, white]
 }
 
 test "of equal plans, it's the one with the earlier lane for the first stream that differs" {
   twin = Stream { ..stream("A", 1000, 12, 0.4, each(white, brown)), reach: [white, brown] }
-  expect best_lanes(mill_with([twin, twin]), Set(), 2) == [white, brown]
+  expect settled_lanes(mill_with([twin, twin]), Set(), 2) == [white, brown]
 }
 
 test "it may only give up beyond a million arrangements" {
