@@ -2,12 +2,10 @@
 // screen.
 import unicode { name_key }
 import ./advice { Suggestion }
+import ./by_name { Settings, follows, is_turned_since, names_lane, settings_of }
 import ./earlier { Earlier }
 import ./history { History }
-import ./mill {
-  Change, Lane, Locks, Mill, Settings, earnings, follows, has_same_figures, is_turned_since,
-  keeps_locks, names_lane, turns_into,
-}
+import ./mill { Change, Lane, Locks, Mill, earnings, has_same_figures, keeps_locks, turns_into }
 import ./notice { Named }
 import ./plan { Plan }
 import ./search { Limit }
@@ -127,9 +125,9 @@ pub fn App.new(
     suggestions: Frozen.of(advice.suggestions(mill, locks)),
     locks,
     saved: mill,
-    earlier: Earlier.new(mill.settings(), sheet_file.settings()),
+    earlier: Earlier.new(settings_of(mill), sheet_file.settings()),
     sheet_file,
-    printed: mill.settings(),
+    printed: settings_of(mill),
     history: History.new(),
     mill,
   }
@@ -337,9 +335,9 @@ pub fn App.go_back(edit self) {
     )
   }
 
-  outcome = @mill.set_to(found.value.settings, @locks)
+  outcome = by_name.set_to(@mill, found.value.settings, @locks)
   turned = @mill.turned_in(outcome)
-  @named = Named { not_put_back: outcome.not_set_to(found.value.settings) }
+  @named = Named { not_put_back: by_name.not_set_to(outcome, found.value.settings) }
   @notice = wording.went_back(turned.size, @named.not_put_back.size)
 
   first = turned.first() else return
@@ -407,7 +405,7 @@ pub fn App.is_printed(self) -> Bool {
     @sheet_file is :holds(found) and found.value.body == Sheet.of(@mill).body
   }
 
-  if @sheet_file is :missing { return @mill.settings() == @printed }
+  if @sheet_file is :missing { return settings_of(@mill) == @printed }
   @printed is not none and not @was_print_refused and not @has_old_sheet()
 }
 
@@ -417,10 +415,10 @@ pub fn App.note_sheet(edit self, take found: SheetFile) {
 }
 
 pub fn App.mark_printed(edit self) {
-  claim @earlier.sheets.last() is some(last) and last.value == @mill.settings()
+  claim @earlier.sheets.last() is some(last) and last.value == settings_of(@mill)
 
   @note_sheet(:holds(Frozen.of(Sheet.of(@mill))))
-  @printed = @mill.settings()
+  @printed = settings_of(@mill)
   @was_print_refused = false
 }
 
@@ -432,7 +430,7 @@ pub fn App.mark_print_refused(edit self) { @was_print_refused = true }
 pub fn App.mark_print_failed(edit self, take found: SheetFile) {
   claim not @is_printed()
 
-  @earlier.add_sheet(if found is :unreadable { @mill.settings() } else { found.settings() })
+  @earlier.add_sheet(if found is :unreadable { settings_of(@mill) } else { found.settings() })
   @sheet_file = found
   @printed = none
 }
@@ -450,14 +448,14 @@ pub fn App.reload(edit self, take fresh: Mill, take sheet_file: SheetFile) {
 
   // No spout that the miller had ends up in another lane without being reported.
   claim every at, stream in @mill.streams {
-    if is_turned_since((old @mill).settings(), @mill.products, stream) {
+    if is_turned_since(settings_of(old @mill), @mill.products, stream) {
       @named.turned.has(at) or name_keys(@named.lost_moves).has(name_key(stream.name))
     }
   }
 
   // Nor is a lane passed over that the table has gained since it was loaded or saved.
   claim every at, stream in @saved.streams {
-    if is_turned_since((old @saved).settings(), @saved.products, stream) {
+    if is_turned_since(settings_of(old @saved), @saved.products, stream) {
       @mill.streams[at].lane == stream.lane or @named.overridden.has(at)
     }
   }
@@ -465,23 +463,25 @@ pub fn App.reload(edit self, take fresh: Mill, take sheet_file: SheetFile) {
   // Nor does a locked stream go.
   claim every at, stream in (old @mill).streams {
     if (old @locks).has(at) {
-      @saved.settings().has(name_key(stream.name)) or @named.gone_locked.has(stream.name)
+      settings_of(@saved).has(name_key(stream.name)) or @named.gone_locked.has(stream.name)
     }
   }
 
+  (wanted, positions) = (settings_of(@mill), by_name.positions(fresh))
   var mill = copy fresh, moves = History.new(), lost = List<Text>()
   for at, stream in @mill.streams {
     invariant moves.ends_at(mill) and (moves.earlier.first() else mill) == fresh
 
     if stream.lane == @saved.streams[at].lane { continue }
-    if mill.route_named(stream.name, @mill.products[stream.lane].name) is some((spout, to)) {
+    if positions.get(name_key(stream.name)) is some(spout)
+        and by_name.lane_for(mill, wanted, spout) is some(to) {
       if mill.streams[spout].lane != to { moves.make(edit mill, :move(spout, to)) }
     } else {
       lost.push(stream.name)
     }
   }
 
-  in_table = fresh.settings()
+  in_table = settings_of(fresh)
   locked = @locks.keys().sorted().map(at => @mill.streams[at].name)
   prove every at, stream in @mill.streams {
     if @locks.has(at) { locked.has(stream.name) }
@@ -490,21 +490,21 @@ pub fn App.reload(edit self, take fresh: Mill, take sheet_file: SheetFile) {
   locked_keys = @absent_locks.union(name_keys(locked))
   lost_keys = name_keys(lost)
   named = Named {
-    turned: mill.turned_since(@mill.settings())
+    turned: by_name.turned_since(mill, wanted)
       .filter(at => not lost_keys.has(name_key(mill.streams[at].name))),
     gone_locked: locked.filter(name => not in_table.has(name_key(name))),
-    overridden: fresh.turned_since(@saved.settings())
+    overridden: by_name.turned_since(fresh, settings_of(@saved))
       .filter(at => fresh.streams[at].lane != mill.streams[at].lane),
     lost_moves: lost,
   }
 
   // A spout that's new starts where the tables have it.
   var earlier = copy @earlier
-  earlier.add_spouts(@saved.settings(), copy in_table)
+  earlier.add_spouts(settings_of(@saved), copy in_table)
   earlier.add_sheet(sheet_file.settings())
 
   self = App {
-    ..App.new(mill, sheet_file, fresh.streams_named(locked_keys)),
+    ..App.new(mill, sheet_file, by_name.streams_named(fresh, locked_keys)),
     absent_locks: Set.of(locked_keys.keys().filter(key => not in_table.has(key))),
     saved: fresh,
     earlier,

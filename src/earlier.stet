@@ -1,6 +1,6 @@
 // Where the crew may have left each spout, since the program can't know which sheet they followed.
 import unicode { name_key }
-import ./mill { Settings }
+import ./by_name { Settings }
 
 // Both lists have the latest last, and any sheet counts as later than any table. Their items are
 // frozen because the interface's state is copied at every key.

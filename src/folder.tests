@@ -1,5 +1,6 @@
 import system { FakeDisk }
 import ./app { App }
+import ./by_name { settings_of }
 import ./examples {
   Sketch, corrections, page_of, rearranged, small_grades, small_mill, small_streams, white,
 }
@@ -122,7 +123,7 @@ test "g follows neither of two sheets, and the first gives its earlier settings"
   for between in ["\n", "", "\n\nA note.\n\n", "\r\n\u{feff}"] {
     page = "{page_of(first, mill).trim_end()}{between}{page_of(second, mill)}"
     check_that_g_cannot_tell(mill, page)
-    expect read_sheet("mill").settings() == first.settings()
+    expect read_sheet("mill").settings() == settings_of(first)
   }
 }
 

@@ -9,6 +9,7 @@ import terminal
 import zone
 import extra/term_ui as ui
 import ./app { App }
+import ./by_name { settings_of }
 import ./earlier { Earlier }
 import ./folder
 import ./mill { Mill, has_same_figures }
@@ -137,7 +138,7 @@ fn run_on_screen(edit app: App, home: Path, local: zone.Zone) -> ui.Ending {
 }
 
 fn print_settings(mill: Mill, sheet_file: SheetFile, local: zone.Zone) -> u8 {
-  earlier = Earlier.new(mill.settings(), sheet_file.settings())
+  earlier = Earlier.new(settings_of(mill), sheet_file.settings())
   io.write_stdout(sheet.settings(mill, earlier, time_stamp(local))) catch e {
     return io.report(1, "flour-divider: can't print: {e}")
   }

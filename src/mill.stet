@@ -1,5 +1,4 @@
 // A mill's streams and products, and which lane each spout is set to.
-import unicode { name_key }
 import ./product { Blend, Product, Status }
 import ./units { Flow, Hours, Percent, Price }
 
@@ -104,14 +103,6 @@ pub fn Mill.feed(self) -> Lane { @products.size - 1 }
 
 // Each stream's lane.
 pub fn Mill.lanes(self) -> List<Lane> { @streams.map(stream => stream.lane) }
-
-// The name of each stream's product, by the key of the stream's name. Unlike positions, these still
-// mean the same after the tables are edited.
-pub type Settings = Map<Text, Text>
-
-pub fn Mill.settings(self) -> Settings {
-  Map.of(@streams, stream => (name_key(stream.name), @products[stream.lane].name))
-}
 
 pub fn Mill.streams_in(self, lane: Lane) -> List<Size> {
   claim every at in result { at < @streams.size and @streams[at].lane == lane }
@@ -247,25 +238,6 @@ pub fn Mill.allows(self, change: Change) -> Bool {
   }
 }
 
-// Finds a stream and a lane by their names, in any case. Returns none unless this mill has both,
-// and the spout reaches the lane.
-pub fn Mill.route_named(self, stream_name: Str, product_name: Str) -> (Size, Lane)? {
-  (stream_key, product_key) = (name_key(stream_name), name_key(product_name))
-  stream = try @streams.find_where(stream => name_key(stream.name) == stream_key)
-  lane = try @products.find_where(product => name_key(product.name) == product_key)
-  if @streams[stream].reach.has(lane) { (stream, lane) } else { none }
-}
-
-// The streams whose names have these keys.
-pub fn Mill.streams_named(self, keys: Set<Text>) -> Set<Size> {
-  var found = Set<Size>()
-  for at, stream in @streams {
-    if keys.has(name_key(stream.name)) { found.add(at) }
-  }
-
-  found
-}
-
 // A change touches two lanes. `net` is the flour that one loses and the other gains, which for a
 // swap is the difference of two streams.
 pub data Transfer { from: Lane, to: Lane, net: Blend }
@@ -355,6 +327,26 @@ pub fn Mill.apply(edit self, change: Change) {
   }
 }
 
+fn Mill.send(edit self, stream: Size, to: Lane) {
+  proved require @can_send(stream, to)
+
+  from = @streams[stream].lane
+  flour = @streams[stream].blend()
+  @blends[from] = @blends[from].minus(flour)
+  @blends[to] = @blends[to].plus(flour)
+  @streams[stream].lane = to
+}
+
+// The mill as it would be after a change.
+pub fn Mill.after(self, change: Change) -> Mill {
+  require @allows(change)
+  claim turns_into(self, change, result) and leads_to(self, change, result)
+
+  var changed = copy self
+  changed.apply(change)
+  changed
+}
+
 pub spec fn has_lanes(mill: Mill, lanes: [Lane]) -> Bool {
   lanes.size == mill.streams.size and every at, stream in mill.streams { stream.lane == lanes[at] }
 }
@@ -368,111 +360,4 @@ pub fn Mill.arrange(edit self, lanes: [Lane]) {
     // allow(slow-guard): it only looks through one spout's reach.
     if @streams[stream].lane != lane { @apply(:move(stream, lane)) }
   }
-}
-
-// `settings` gives this stream the name of this lane, in any case.
-pub spec fn names_lane(settings: Settings, products: [Product], stream: Str, lane: Int) -> Bool {
-  settings.get(name_key(stream)) is some(grade)
-    and products.get(lane) is some(product)
-    and name_key(grade) == name_key(product.name)
-}
-
-// A stream ends up in its lane in `settings` whenever it's free to, and otherwise stays where it
-// is.
-spec fn may_end_in(mill: Mill, settings: Settings, locks: Locks, at: Int, end: Int) -> Bool {
-  stream = mill.streams[at]
-  if not locks.has(at)
-      and any lane in stream.reach { names_lane(settings, mill.products, stream.name, lane) } {
-    names_lane(settings, mill.products, stream.name, end)
-  } else {
-    end == stream.lane
-  }
-}
-
-pub spec fn follows(before: Mill, settings: Settings, locks: Locks, after: Mill) -> Bool {
-  has_same_figures(after, before)
-    and every at, stream in after.streams { may_end_in(before, settings, locks, at, stream.lane) }
-}
-
-// The mill with each spout turned to its lane in `settings`, unless it's locked or has no such lane
-// in its reach.
-pub fn Mill.set_to(self, settings: Settings, locks: Locks) -> Mill {
-  claim follows(self, settings, locks, result)
-
-  var changed = copy self
-  for at, stream in @streams {
-    invariant has_same_figures(changed, self)
-    invariant every done in 0..at {
-      may_end_in(self, settings, locks, done, changed.streams[done].lane)
-    }
-
-    invariant every later in at..@streams.size { changed.streams[later] == @streams[later] }
-
-    if locks.has(at) { continue }
-    to = stream.reach.first_where(lane => @is_setting(settings, at, lane)) else continue
-
-    // allow(slow-guard): it only looks through one spout's reach.
-    if to != stream.lane { changed.apply(:move(at, to)) }
-  }
-
-  changed
-}
-
-// The streams that `settings` has in another lane, or doesn't have, in the table's order.
-pub fn Mill.not_set_to(self, settings: Settings) -> List<Size> {
-  claim every at, stream in @streams {
-    result.has(at) == not names_lane(settings, @products, stream.name, stream.lane)
-  }
-
-  var found = List<Size>()
-  for at, stream in @streams {
-    invariant every other in found { other < at }
-
-    if not @is_setting(settings, at, stream.lane) { found.push(at) }
-  }
-
-  found
-}
-
-// `settings` gives this stream another lane than it has.
-pub spec fn is_turned_since(settings: Settings, products: [Product], stream: Stream) -> Bool {
-  settings.has(name_key(stream.name))
-    and not names_lane(settings, products, stream.name, stream.lane)
-}
-
-// The streams that `settings` has in another lane, in the table's order.
-pub fn Mill.turned_since(self, settings: Settings) -> List<Size> {
-  claim every at, stream in @streams {
-    result.has(at) == is_turned_since(settings, @products, stream)
-  }
-
-  @not_set_to(settings).filter(at => settings.has(name_key(@streams[at].name)))
-}
-
-// Returns whether `settings` has this stream in this lane, going by their names in any case.
-fn Mill.is_setting(self, settings: Settings, stream: Size, lane: Lane) -> Bool {
-  claim result == names_lane(settings, @products, @streams[stream].name, lane)
-
-  settings.get(name_key(@streams[stream].name)) is some(grade)
-    and name_key(grade) == name_key(@products[lane].name)
-}
-
-// The mill as it would be after a change.
-pub fn Mill.after(self, change: Change) -> Mill {
-  require @allows(change)
-  claim turns_into(self, change, result) and leads_to(self, change, result)
-
-  var changed = copy self
-  changed.apply(change)
-  changed
-}
-
-fn Mill.send(edit self, stream: Size, to: Lane) {
-  proved require @can_send(stream, to)
-
-  from = @streams[stream].lane
-  flour = @streams[stream].blend()
-  @blends[from] = @blends[from].minus(flour)
-  @blends[to] = @blends[to].plus(flour)
-  @streams[stream].lane = to
 }

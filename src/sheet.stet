@@ -1,8 +1,9 @@
 // The sheet of spout settings that's handed to the next shift.
 import unicode { display_width, name_key }
+import ./by_name { Settings, settings_of }
 import ./earlier { Earlier }
 import ./figures
-import ./mill { Mill, Settings }
+import ./mill { Mill }
 
 pub const title = "SPOUT SETTINGS FOR THE NEXT SHIFT"
 
@@ -17,7 +18,7 @@ const gap = "  "
 pub data Sheet { settings: Settings, body: Text }
 
 pub fn Sheet.of(mill: Mill) -> Sheet {
-  Sheet { settings: mill.settings(), body: body(mill, Earlier.new(Map(), Map())) }
+  Sheet { settings: settings_of(mill), body: body(mill, Earlier.new(Map(), Map())) }
 }
 
 // What's in spouts.txt. A sheet is frozen because the interface's state is copied at every key.
