@@ -23,7 +23,7 @@ fn App.lock(edit self, stream: Size) {
 fn App.said(self) -> Text { @fitted_notice(_ => true) }
 
 // What p would print.
-fn App.page(self) -> Text { sheet.settings(@mill, @earlier, "") }
+fn App.page(self) -> Text { sheet.page(@mill, @earlier, "") }
 
 fn mill_of(book: Workbook) -> Mill {
   tables.read_mill(book.grades_text(), book.streams_text(), 10)

@@ -194,7 +194,7 @@ pub const sample_streams: Str = embed "../sample/streams.csv"
 
 // The sheet for `mill`, with a mark for each spout that `opening` has in another lane.
 pub fn page_of(mill: Mill, opening: Mill, printed_at: Str = "2027-01-07 06:00") -> Text {
-  sheet.settings(mill, Earlier.new(settings_of(opening), Map()), printed_at)
+  sheet.page(mill, Earlier.new(settings_of(opening), Map()), printed_at)
 }
 
 // What the program finds in spouts.txt once this mill has been printed.

@@ -5,7 +5,7 @@ import ./sheet { SheetFile }
 import ./tables { BadTable, grades_file, streams_file }
 import ./units { Hours }
 
-pub const sheet_file = "spouts.txt"
+pub const sheet_file_name = "spouts.txt"
 
 pub data FolderError { message: Text }
 
@@ -64,7 +64,7 @@ pub fn save(folder: Path, saved: Mill, arranged: Mill) {
 // Nothing may stop the program here, so it doesn't wait on a pipe, or read a file of any size that
 // doesn't begin like a sheet.
 pub fn read_sheet(folder: Path) -> SheetFile {
-  path: Path = "{folder}/{sheet_file}"
+  path: Path = "{folder}/{sheet_file_name}"
   bytes = {
     details = io.stat(path) else return :missing
     if details.kind is not :file { return :not_a_sheet }
@@ -83,7 +83,7 @@ pub fn write_sheet(folder: Path, page: Str) {
   claim if succeeds { io.save returned _ }
   claim never uses files except [io.save]
 
-  explained(() => io.save("{folder}/{sheet_file}", page))
+  explained(() => io.save("{folder}/{sheet_file_name}", page))
 }
 
 fn changed() -> BadTable {

@@ -51,12 +51,12 @@ fn perform(edit state: App, request: view.Request, home: Path, local: zone.Zone)
     request is :save and saved == old state.saved and arranged == old state.mill
   }
 
-  claim before sheet.settings(printed, earlier, _) {
+  claim before sheet.page(printed, earlier, _) {
     printed == old state.mill and earlier.keeps_sheets_of(old state.earlier)
   }
 
   claim before folder.write_sheet(_, page) {
-    request is :print and last sheet.settings returned made and made == page
+    request is :print and last sheet.page returned made and made == page
   }
 
   // A sheet is only written once the tables have been read again, and found to have its figures.
@@ -100,7 +100,7 @@ fn perform(edit state: App, request: view.Request, home: Path, local: zone.Zone)
     :print => {
       // The sheet that this replaces may have come from another copy of the program.
       state.note_sheet(folder.read_sheet(home))
-      page = sheet.settings(state.mill, state.earlier, time_stamp(local))
+      page = sheet.page(state.mill, state.earlier, time_stamp(local))
       folder.check_unchanged(home, state.saved) catch e {
         state.mark_print_refused()
         return state.notice.add("Not printed: {e.message}")
@@ -112,7 +112,7 @@ fn perform(edit state: App, request: view.Request, home: Path, local: zone.Zone)
       }
 
       state.mark_printed()
-      if state.mode is not :leaving { state.read("Written to {folder.sheet_file}", page) }
+      if state.mode is not :leaving { state.read("Written to {folder.sheet_file_name}", page) }
     }
     :reload => {
       fresh = folder.load(home, state.mill.hours) catch e {
@@ -139,7 +139,7 @@ fn run_on_screen(edit app: App, home: Path, local: zone.Zone) -> ui.Ending {
 
 fn print_settings(mill: Mill, sheet_file: SheetFile, local: zone.Zone) -> u8 {
   earlier = Earlier.new(settings_of(mill), sheet_file.settings())
-  io.write_stdout(sheet.settings(mill, earlier, time_stamp(local))) catch e {
+  io.write_stdout(sheet.page(mill, earlier, time_stamp(local))) catch e {
     return io.report(1, "flour-divider: can't print: {e}")
   }
 

@@ -45,7 +45,7 @@ pub fn SheetFile.settings(self) -> Settings {
   }
 }
 
-pub fn settings(mill: Mill, earlier: Earlier, printed_at: Str) -> Text {
+pub fn page(mill: Mill, earlier: Earlier, printed_at: Str) -> Text {
   "{title}\nPrinted {printed_at}{after_time}\n\n{body(mill, earlier)}"
 }
 
@@ -102,8 +102,9 @@ fn products(mill: Mill) -> Text {
   unicode.format_table(rows, [:left, :right, :left, :right, :left, :right, :right, :right])
 }
 
-// Reads what `settings` wrote, or returns none if this isn't a whole sheet. A name may have spaces,
-// figures or a mark's own words in it, so the tables are cut by the widths of their columns.
+// Reads what `sheet.page` wrote, or returns none if this isn't a whole sheet. A name may have
+// spaces, figures or a mark's own words in it, so the tables are cut by the widths of their
+// columns.
 fn read(page: Str) -> Sheet? {
   lines = page.lines()
   paragraphs = lines.split_where(line => line.is_empty())
