@@ -7,6 +7,9 @@ import ./units { Flow, Hours, Percent, Price, centigrams_per_kilogram }
 pub const protein_places = 2
 pub const ash_places = 3
 
+// What stands for a limit or an order that isn't set, and for the blend of an empty lane.
+pub const no_figure = "-"
+
 const centigrams_per_tonne = 1000 * centigrams_per_kilogram
 const value_per_coin = 100 * centigrams_per_tonne
 
@@ -43,7 +46,7 @@ pub fn percent(share: Percent, usual: Int) -> Text { exact(share.units, 10_000, 
 pub fn price(a_tonne: Price) -> Text { exact(a_tonne.units, 100, 0) }
 
 pub fn order(grade: Product) -> Text {
-  if grade.order == 0 { "-" } else { exact(grade.order.units, 1000, 1) }
+  if grade.order == 0 { no_figure } else { exact(grade.order.units, 1000, 1) }
 }
 
 pub fn limits(range: Limits) -> Text {
@@ -51,13 +54,13 @@ pub fn limits(range: Limits) -> Text {
     (true, true) => "{percent(range.low, 0)}-{percent(range.high, 0)}"
     (true, false) => "min {percent(range.low, 0)}"
     (false, true) => "max {percent(range.high, 0)}"
-    (false, false) => "-"
+    (false, false) => no_figure
   }
 }
 
 // It has as many decimals as its limits do, and if it's outside them, it's rounded away from them.
 fn average(weighted: i128, total_flow: i128, range: Limits, usual: Int) -> Text {
-  if total_flow == 0 { return "-" }
+  if total_flow == 0 { return no_figure }
   places =
     max(places_for(range.low.units, 10_000, usual), places_for(range.high.units, 10_000, usual))
   rounding: Round = match range.judge(weighted, total_flow) {

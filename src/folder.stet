@@ -2,6 +2,7 @@
 import io
 import ./mill { Mill }
 import ./sheet { SheetFile }
+import ./sheet_layout { title }
 import ./tables { BadTable, grades_file, streams_file }
 import ./units { Hours }
 
@@ -68,8 +69,8 @@ pub fn read_sheet(folder: Path) -> SheetFile {
   bytes = {
     details = io.stat(path) else return :missing
     if details.kind is not :file { return :not_a_sheet }
-    start = io.open(path).read_exact(0, "\u{feff}{sheet.title}".size) else return :not_a_sheet
-    if not start.contains(sheet.title) { return :not_a_sheet }
+    start = io.open(path).read_exact(0, "\u{feff}{title}".size) else return :not_a_sheet
+    if not start.contains(title) { return :not_a_sheet }
     io.read(path)
   } catch _ {
     return :unreadable

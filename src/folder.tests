@@ -89,7 +89,7 @@ test "whatever is in the sheet's place, reading it gives an answer" {
   io.remove("mill/spouts.txt")
 
   io.save("mill/spouts.txt", concat([
-    each("", "hello", "{sheet.title}\n\n\n"),
+    each("", "hello", "{title}\n\n\n"),
     List.filled(each(0, 99), u8(0xff)),
   ]))
   expect read_sheet("mill") is :not_a_sheet
@@ -164,7 +164,7 @@ test "g follows no sheet that has a second row for a spout, anywhere below its t
 
 test "a note doesn't stop g, even if it speaks of a spout or a grade" {
   printed = small_mill().after(:move(1, white))
-  note = each("B1 is stuck.", "B1 300 kg/h is low", "Bran feed is wet.", "Keep {sheet.title} dry.")
+  note = each("B1 is stuck.", "B1 300 kg/h is low", "Bran feed is wet.", "Keep {title} dry.")
   page = "{page_of(printed, small_mill())}{each("", "\n")}{note}\n{note}\n"
   expect gone_back(small_mill(), page).mill == printed
 }

@@ -4,15 +4,9 @@ import ./by_name { Settings, settings_of }
 import ./earlier { Earlier }
 import ./figures
 import ./mill { Mill }
-
-pub const title = "SPOUT SETTINGS FOR THE NEXT SHIFT"
-
-const after_time = ". Check every spout."
-const mark = "<- TURN from "
-const lane_heading = "Set to"
-
-// What `unicode.format_table` puts between columns.
-const gap = "  "
+import ./sheet_layout {
+  Table, gap, is_time_line, is_warning_line, mark, time_line, title, value_label, warning_line,
+}
 
 // What a sheet says, apart from its time and its marks.
 pub data Sheet { settings: Settings, body: Text }
@@ -46,31 +40,32 @@ pub fn SheetFile.settings(self) -> Settings {
 }
 
 pub fn page(mill: Mill, earlier: Earlier, printed_at: Str) -> Text {
-  "{title}\nPrinted {printed_at}{after_time}\n\n{body(mill, earlier)}"
+  "{title}\n{time_line(printed_at)}\n\n{body(mill, earlier)}"
 }
 
 fn body(mill: Mill, earlier: Earlier) -> Text {
   "{warnings(mill)}{spouts(mill, earlier)}\n"
     + "Expected in a day of {figures.hours(mill.hours)} hours\n{products(mill)}\n"
-    + "Day's value: {figures.money(mill.day_value())}\n"
+    + "{value_label}{figures.money(mill.day_value())}\n"
 }
 
 fn warnings(mill: Mill) -> Text {
   var text = ""
   for lane, product in mill.products {
-    match mill.status(lane) {
-      :outside_limits =>
-        text.add("WARNING: {product.name} is outside its limits, and is valued as feed.\n")
-      :short => text.add("WARNING: {product.name} is short of its order.\n")
-      :passes | :empty => {}
+    problem = match mill.status(lane) {
+      :outside_limits => "is outside its limits, and is valued as feed"
+      :short => "is short of its order"
+      :passes | :empty => continue
     }
+
+    text.add(warning_line("{product.name} {problem}") + "\n")
   }
 
   if text.is_empty() { text } else { "{text}\n" }
 }
 
 fn spouts(mill: Mill, earlier: Earlier) -> Text {
-  var rows: List<List<Text>> = [["Spout", "kg/h", lane_heading]]
+  var rows: List<List<Text>> = [Table.spouts.first_headings()]
   for stream in mill.streams {
     product = mill.products[stream.lane].name
     var row: List<Text> = [stream.name, figures.flow(stream.flow), product]
@@ -83,7 +78,7 @@ fn spouts(mill: Mill, earlier: Earlier) -> Text {
 
 fn products(mill: Mill) -> Text {
   var rows: List<List<Text>> = [
-    ["Product", "Protein", "Limits", "Ash", "Limits", "Tonnes", "Order", "Value"],
+    Table.products.first_headings() + ["Ash", "Limits", "Tonnes", "Order", "Value"],
   ]
   for lane, product in mill.products {
     blend = mill.blends[lane]
@@ -102,6 +97,48 @@ fn products(mill: Mill) -> Text {
   unicode.format_table(rows, [:left, :right, :left, :right, :left, :right, :right, :right])
 }
 
+// `start` is a row's first two cells, which are a name and a figure, and `rest` is the others.
+data Row { start: Text, rest: Text }
+
+fn Row.name(self) -> Text { @start.cut_last(' ').0.trim_end() }
+
+fn cut_at_column(line: Str, column: Int) -> (Str, Str) {
+  at = unicode.truncate(line, column, ellipsis: "").size
+  (line[..at], line[at..])
+}
+
+// How a table's rows are cut. Each figure ends in the same column as its heading.
+data Columns { figure_end: Int }
+
+fn Columns.of(kind: Table, headings: Str) -> Columns? {
+  (before, some(_)) = headings.cut_text(kind.figure_heading) else return none
+  Columns { figure_end: before.size + kind.figure_heading.size }
+}
+
+fn Columns.row(self, line: Str) -> Row? {
+  (start, rest) = cut_at_column(line, @figure_end)
+  Row { start, rest: try rest.strip_prefix(gap) }
+}
+
+fn Columns.rows(self, lines: [Str]) -> List<Row>? {
+  var rows = List<Row>()
+  for line in lines { rows.push(try @row(line)) }
+
+  rows
+}
+
+// Returns the position of the first line that begins like this table's headings, and its columns.
+fn find_table(kind: Table, lines: [Str]) -> (Size, Columns)? {
+  headings = as_typed(kind.first_headings().join(" ")).trim_end()
+  at = try lines.find_where(line => match kind {
+    :spouts => line.starts_with(kind.name_heading)
+    // One word won't do here, since the spouts come first and may be named anything.
+    :products => as_typed(line).starts_with(headings)
+  })
+
+  (at, try Columns.of(kind, lines[at]))
+}
+
 // Reads what `sheet.page` wrote, or returns none if this isn't a whole sheet. A name may have
 // spaces, figures or a mark's own words in it, so the tables are cut by the widths of their
 // columns.
@@ -109,12 +146,16 @@ fn read(page: Str) -> Sheet? {
   lines = page.lines()
   paragraphs = lines.split_where(line => line.is_empty())
   [first, time] = paragraphs[0] else return none
-  if first != title or not is_time(time) { return none }
+  if first != title or not is_time_line(time) { return none }
 
-  at = try paragraphs.find_where(rows => rows.first() is some(row) and row.starts_with("Spout"))
+  // In a whole sheet the spouts' table opens a paragraph, and the products' is in the next one.
+  (at, columns) = try find_table(:spouts, paragraphs.map(paragraph => paragraph.first() else ""))
   [spout_table, products_part, [value, ..], ..] = paragraphs[at..] else return none
-  if products_part.is_empty() or not value.starts_with("Day's value: ") { return none }
-  rows = try read_spouts(spout_table, try read_table(products_part[1..], "Protein"))
+  [_caption, product_headings, ..] = products_part else return none
+  if not value.starts_with(value_label) { return none }
+  product_columns = try Columns.of(:products, product_headings)
+  product_rows = try product_columns.rows(products_part[2..])
+  rows = try unmarked_rows(try columns.rows(spout_table[1..]), product_rows)
 
   var unmarked = paragraphs.map(paragraph => paragraph.join("\n"))
   unmarked[at] = spout_table[0] + rows.map(row => "\n{row.start}{gap}{row.rest}").join("")
@@ -124,44 +165,16 @@ fn read(page: Str) -> Sheet? {
   }
 }
 
-fn is_time(line: Str) -> Bool { line.starts_with("Printed ") and line.ends_with(after_time) }
-
-// `start` is a row's first two cells, which are a name and a figure, and `rest` is the others.
-data Row { start: Text, rest: Text }
-
-fn Row.name(self) -> Text { @start.cut_last(' ').0.trim_end() }
-
-// Returns the rows below the headings.
-fn read_table(lines: [Str], figure_heading: Str) -> List<Row>? {
-  column = try figure_column(try lines.first(), figure_heading)
-  var rows = List<Row>()
-  for line in lines[1..] { rows.push(try read_row(line, column)) }
-
-  rows
-}
-
-// Each figure ends in the same column as its heading.
-fn figure_column(headings: Str, figure_heading: Str) -> Int? {
-  (before, some(_)) = headings.cut_text(figure_heading) else return none
-  before.size + figure_heading.size
-}
-
-fn read_row(line: Str, column: Int) -> Row? {
-  (start, rest) = cut_at_column(line, column)
-  Row { start, rest: try rest.strip_prefix(gap) }
-}
-
 // Returns the spouts' rows without their marks. The marks have no heading, so the lanes' column is
 // taken to be the narrowest that has room for each product with flour, and has a product in each
 // row.
-fn read_spouts(lines: [Str], product_rows: [Row]) -> List<Row>? {
-  rows = try read_table(lines, "kg/h")
+fn unmarked_rows(rows: [Row], product_rows: [Row]) -> List<Row>? {
   names = Set.of(product_rows.map(row => row.name()))
-  with_flour = product_rows.filter(row => not row.start.ends_with("-"))
+  with_flour = product_rows.filter(row => not row.start.ends_with(figures.no_figure))
   least = lane_column_width(with_flour.map(row => row.name()))
   widths = Set.of(names.map(name => max(display_width(name), least)))
   for width in widths.keys().sorted() {
-    unmarked = without_marks(rows, width, names) else continue
+    unmarked = cut_off_marks(rows, width, names) else continue
     if lane_column_width(unmarked.map(row => row.rest)) == width { return unmarked }
   }
 
@@ -169,10 +182,10 @@ fn read_spouts(lines: [Str], product_rows: [Row]) -> List<Row>? {
 }
 
 fn lane_column_width(lanes: [Text]) -> Int {
-  max(lanes.map(lane => display_width(lane)).max() else 0, lane_heading.size)
+  max(lanes.map(lane => display_width(lane)).max() else 0, Table.spouts.third_heading.size)
 }
 
-fn without_marks(rows: [Row], lane_width: Int, lanes: Set<Text>) -> List<Row>? {
+fn cut_off_marks(rows: [Row], lane_width: Int, lanes: Set<Text>) -> List<Row>? {
   var unmarked = List<Row>()
   for row in rows {
     (padded, rest) = cut_at_column(row.rest, lane_width + gap.size)
@@ -184,23 +197,17 @@ fn without_marks(rows: [Row], lane_width: Int, lanes: Set<Text>) -> List<Row>? {
   unmarked
 }
 
-fn cut_at_column(line: Str, column: Int) -> (Str, Str) {
-  at = unicode.truncate(line, column, ellipsis: "").size
-  (line[..at], line[at..])
-}
-
 // Returns whether the page has more than one sheet, or lists a spout twice. It needn't be a whole
 // sheet, since a row that's added by hand may be anywhere, and out of line.
 fn is_doubled(page: Str) -> Bool {
-  var lines =
-    page.lines().filter(line => not (line.starts_with("WARNING: ") and line.ends_with(".")))
+  var lines = page.lines().filter(line => not is_warning_line(line))
   lanes = remove_products(edit lines)
-  column = figure_column(lines.first_where(line => line.starts_with("Spout")) else "", "kg/h")
+  spout_table = find_table(:spouts, lines)
 
   var spouts = Set<Text>(), others = List<Str>()
   for line in lines {
-    if column is some(end)
-        and read_row(line, end) is some(row)
+    if spout_table is some((_, columns))
+        and columns.row(line) is some(row)
         and is_figure(last_word(row.start)) {
       if not spouts.add(name_key(row.name())) { return true }
     } else {
@@ -210,19 +217,18 @@ fn is_doubled(page: Str) -> Bool {
 
   names = spouts.map(name => as_typed(name))
   others.count(line => line.trim_prefix("\u{feff}") == title) > 1
-    or others.count(is_time) > 1
+    or others.count(is_time_line) > 1
     or others.any(line => is_typed_row(as_typed(line.cut_text(mark).0), names, lanes))
 }
 
 // Removes the products' rows, since a product may have a spout's name. Returns their names, as
 // typed.
 fn remove_products(edit lines: List<Str>) -> List<Text> {
-  at = lines.find_where(line => as_typed(line).starts_with("product protein limits")) else return []
-  column = figure_column(lines[at], "Protein") else return []
+  (at, columns) = find_table(:products, lines) else return []
   var names = List<Text>(), is_in_table = true
   for line in lines.split_off(at + 1) {
     if line.is_empty() { is_in_table = false }
-    if is_in_table and read_row(line, column) is some(row) and is_figure(last_word(row.rest)) {
+    if is_in_table and columns.row(line) is some(row) and is_figure(last_word(row.rest)) {
       names.push(as_typed(row.name()))
     } else {
       lines.push(line)

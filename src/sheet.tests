@@ -49,9 +49,9 @@ test "just the spouts that were turned are marked, and just the grades that fail
   lines = page_of(mill, opening).lines().map(line => line.words().list().join(" "))
   for at, stream in mill.streams {
     (was, now) = (mill.products[opening.streams[at].lane].name, mill.products[stream.lane].name)
-    mark = if was == now { "" } else { " <- TURN from {was}" }
+    turn = if was == now { "" } else { " <- TURN from {was}" }
     expect lines.filter(line => line.starts_with("{stream.name} "))
-      == ["{stream.name} {stream.flow.units / 1000} {now}{mark}"]
+      == ["{stream.name} {stream.flow.units / 1000} {now}{turn}"]
   }
 
   for lane, product in mill.products {
