@@ -9,7 +9,8 @@ import ./mill { Change, Lane, Locks, Mill, earnings, has_same_figures, keeps_loc
 import ./notice { Named }
 import ./plan { Plan }
 import ./search { Limit }
-import ./sheet { Sheet, SheetFile }
+import ./sheet { Sheet }
+import ./sheet_file { SheetFile }
 import ./wording
 
 pub const old_sheet = "The sheet in spouts.txt is out of date."

@@ -4,7 +4,8 @@ import ./by_name { settings_of }
 import ./earlier { Earlier }
 import ./mill { Change, Lane, Mill, Stream }
 import ./product { Limits, Product }
-import ./sheet { Sheet, SheetFile }
+import ./sheet { Sheet }
+import ./sheet_file { SheetFile }
 import ./units { Flow, Hundredths, Percent, TenThousandths, Thousandths }
 
 pub const white: Lane = 0

@@ -1,7 +1,7 @@
 // The mill's folder, which has its two tables and the sheet of spout settings.
 import io
 import ./mill { Mill }
-import ./sheet { SheetFile }
+import ./sheet_file { SheetFile }
 import ./sheet_layout { title }
 import ./tables { BadTable, grades_file, streams_file }
 import ./units { Hours }

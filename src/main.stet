@@ -13,7 +13,8 @@ import ./by_name { settings_of }
 import ./earlier { Earlier }
 import ./folder
 import ./mill { Mill, has_same_figures }
-import ./sheet { SheetFile }
+import ./sheet
+import ./sheet_file { SheetFile }
 import ./units { Hours }
 import ./view
 
