@@ -6,14 +6,12 @@ import ./by_name { Settings, follows, is_turned_since, names_lane, settings_of }
 import ./earlier { Earlier }
 import ./history { History }
 import ./mill { Change, Lane, Locks, Mill, earnings, has_same_figures, keeps_locks, turns_into }
-import ./notice { Named }
+import ./notice { Notice }
 import ./plan { Plan }
+import ./reload { Report }
 import ./search { Limit }
 import ./sheet { Sheet }
 import ./sheet_file { SheetFile }
-import ./wording
-
-pub const old_sheet = "The sheet in spouts.txt is out of date."
 
 // A stream that has been picked up. It would go to the cursor's lane, in exchange for `partner` if
 // there is one.
@@ -51,9 +49,7 @@ pub type App {
   row: Size = 0,
   history: History,
   // The answer to the last key, if it needs one.
-  pub notice: Text = "",
-  // The streams that follow the notice, as far as the screen has room for their names.
-  pub named: Named = Named {},
+  pub readonly notice: Notice? = none,
 }
   // What's suggested was worked out for the arrangement as it is now.
   claim every found in @suggestions.value { advice.is_suggested(@mill, @locks, found) }
@@ -133,13 +129,17 @@ pub fn App.new(
     mill,
   }
 
-  if state.has_old_sheet() { state.notice = old_sheet }
+  if state.has_old_sheet() { state.tell(:old_sheet) }
   state
 }
 
-// The notice, with as many of its streams' names as fit.
-pub fn App.fitted_notice(self, fits: fn(Str) -> Bool) -> Text {
-  notice.fitted(@notice, @named.listings(@saved, @locks), fits)
+pub fn App.tell(edit self, take notice: Notice) { @notice = notice }
+
+pub fn App.clear_notice(edit self) { @notice = none }
+
+// The notice's words, with as many of its streams' names as fit.
+pub fn App.fitted_notice(self, fits: fn(Str) -> Bool) -> Text? {
+  (try @notice).message(@saved, @locks, fits)
 }
 
 // The stream under the cursor, or none if its lane is empty. In a lane with too few streams it's
@@ -213,7 +213,7 @@ pub fn App.step_down(edit self, step: Int) {
       row += step
     }
 
-    if not passed.is_empty() { @notice.add("Can't swap: {wording.locked(@mill, passed)}") }
+    if not passed.is_empty() { @tell(:locks_stop_swap(passed)) }
     if row < partners.size {
       @mode = :holding(Hold { ..hold, partner: partners.get(row) })
     }
@@ -224,35 +224,24 @@ pub fn App.step_down(edit self, step: Int) {
 }
 
 pub fn App.pick_up(edit self) {
-  at = @selected() else return @notice.add("This lane has no stream to pick up.")
-  if @locks.has(at) {
-    return @notice.add("Can't pick it up: {wording.locked(@mill, [at])}")
-  }
-
-  stream = @mill.streams[at]
-  if stream.reach.size == 1 {
-    return @notice.add("The spout of {stream.name} reaches no other lane.")
-  }
+  at = @selected() else return @tell(:no_stream_to_pick_up)
+  if @locks.has(at) { return @tell(:lock_stops_pick_up(at)) }
+  if @mill.streams[at].reach.size == 1 { return @tell(:no_other_lane(at)) }
 
   @mode = :holding(Hold { stream: at })
 }
 
 // Locks the stream under the cursor, or unlocks it.
 pub fn App.toggle_lock(edit self) {
-  at = @selected() else return @notice.add("This lane has no stream to lock.")
+  at = @selected() else return @tell(:no_stream_to_lock)
   @mode = :browsing
   if @locks.has(at) { _ = @locks.swap_remove(at) } else { @locks.add(at) }
   @suggestions = Frozen.of(advice.suggestions(@mill, @locks))
 }
 
-pub fn App.nothing_to_suggest(self) -> Text {
-  "No single move or swap raises the day's value without harming a grade"
-    + if @locks.is_empty() { "." } else { " or turning a locked spout." }
-}
-
 // Previews the suggestion at this position, with the cursor's lane as the one that it fills.
 pub fn App.consider(edit self, chosen: Size) {
-  found = @suggestions.value.get(chosen) else return @notice.add(@nothing_to_suggest())
+  found = @suggestions.value.get(chosen) else return @tell(:nothing_to_suggest)
   @lane = @mill.transfer(found.change).to
   @mode = :advising(chosen)
 }
@@ -319,27 +308,24 @@ pub fn App.go_back(edit self) {
 
   // The miller is told of each stream that isn't where the crew's sheet has it.
   claim if @sheet_file is :holds(last) {
-    @notice == wording.went_back((old @mill).turned_in(@mill).size, @named.not_put_back.size)
+    @notice is some(:went_back(count, not_put_back))
+      and count == (old @mill).turned_in(@mill).size
       and every at, stream in @mill.streams {
-        @named.not_put_back.has(at)
+        not_put_back.has(at)
           == not names_lane(last.value.settings, @mill.products, stream.name, stream.lane)
       }
   }
 
   found = match @sheet_file {
     :holds(whole) => whole
-    :missing => return @notice.add("There's no sheet to go back to.")
-    :unreadable | :not_a_sheet =>
-      return @notice.add("Can't go back: spouts.txt can't be read as a whole sheet.")
-    :doubled(_) => return @notice.add(
-      "Can't tell which setting is meant: spouts.txt has more than one sheet, or a spout twice."
-    )
+    :missing => return @tell(:no_sheet)
+    :unreadable | :not_a_sheet => return @tell(:no_whole_sheet)
+    :doubled(_) => return @tell(:doubled_sheet)
   }
 
   outcome = by_name.set_to(@mill, found.value.settings, @locks)
   turned = @mill.turned_in(outcome)
-  @named = Named { not_put_back: by_name.not_set_to(outcome, found.value.settings) }
-  @notice = wording.went_back(turned.size, @named.not_put_back.size)
+  @tell(:went_back(turned.size, by_name.not_set_to(outcome, found.value.settings)))
 
   first = turned.first() else return
   @history.rearrange(edit @mill, outcome, first)
@@ -359,11 +345,9 @@ pub fn App.undo(edit self) {
   }
 
   in_the_way = @history.locked_in_undo(@mill, @locks)
-  if not in_the_way.is_empty() {
-    return @notice.add("Can't undo: {wording.locked(@mill, in_the_way)}")
-  }
+  if not in_the_way.is_empty() { return @tell(:locks_stop_undo(in_the_way)) }
 
-  stream = @history.undo(edit @mill) else return @notice.add("There's nothing to undo.")
+  stream = @history.undo(edit @mill) else return @tell(:nothing_to_undo)
   @mode = :browsing
   @suggestions = Frozen.of(advice.suggestions(@mill, @locks))
   @point_at(stream)
@@ -448,23 +432,23 @@ pub fn App.reload(edit self, take fresh: Mill, take sheet_file: SheetFile) {
   claim identical(@sheet_file, old sheet_file)
 
   // No spout that the miller had ends up in another lane without being reported.
-  claim every at, stream in @mill.streams {
+  claim @notice is some(:reloaded(told, _)) and every at, stream in @mill.streams {
     if is_turned_since(settings_of(old @mill), @mill.products, stream) {
-      @named.turned.has(at) or name_keys(@named.lost_moves).has(name_key(stream.name))
+      told.turned.has(at) or name_keys(told.lost_moves).has(name_key(stream.name))
     }
   }
 
   // Nor is a lane passed over that the table has gained since it was loaded or saved.
-  claim every at, stream in @saved.streams {
+  claim @notice is some(:reloaded(told, _)) and every at, stream in @saved.streams {
     if is_turned_since(settings_of(old @saved), @saved.products, stream) {
-      @mill.streams[at].lane == stream.lane or @named.overridden.has(at)
+      @mill.streams[at].lane == stream.lane or told.overridden.has(at)
     }
   }
 
   // Nor does a locked stream go.
-  claim every at, stream in (old @mill).streams {
+  claim @notice is some(:reloaded(told, _)) and every at, stream in (old @mill).streams {
     if (old @locks).has(at) {
-      settings_of(@saved).has(name_key(stream.name)) or @named.gone_locked.has(stream.name)
+      settings_of(@saved).has(name_key(stream.name)) or told.gone_locked.has(stream.name)
     }
   }
 
@@ -490,7 +474,7 @@ pub fn App.reload(edit self, take fresh: Mill, take sheet_file: SheetFile) {
 
   locked_keys = @absent_locks.union(name_keys(locked))
   lost_keys = name_keys(lost)
-  named = Named {
+  report = Report {
     turned: by_name.turned_since(mill, wanted)
       .filter(at => not lost_keys.has(name_key(mill.streams[at].name))),
     gone_locked: locked.filter(name => not in_table.has(name_key(name))),
@@ -511,11 +495,9 @@ pub fn App.reload(edit self, take fresh: Mill, take sheet_file: SheetFile) {
     earlier,
     printed: @printed,
     history: moves,
-    notice: "Reloaded the tables.",
-    named,
   }
 
-  if @has_old_sheet() { @notice.add(" {old_sheet}") }
+  @tell(:reloaded(report, @has_old_sheet()))
 }
 
 fn name_keys(names: [Text]) -> Set<Text> { Set.of(names.map(name => name_key(name))) }

@@ -20,7 +20,7 @@ fn App.lock(edit self, stream: Size) {
 }
 
 // The notice, as a screen with room for every name has it.
-fn App.said(self) -> Text { @fitted_notice(_ => true) }
+fn App.said(self) -> Text { @fitted_notice(_ => true) else "" }
 
 // What p would print.
 fn App.page(self) -> Text { sheet.page(@mill, @earlier, "") }
@@ -305,13 +305,14 @@ test "going back takes each lane that it can from the sheet, and reports the oth
 
   state.go_back()
   expect state.mill == mill_of(expected) and state.is_saved() == (turned == 0)
-  expect state.notice.contains("as on the sheet") == left.is_empty()
-  expect state.notice.starts_with("Turned {turned} spout") == (turned > 0 or not left.is_empty())
+  expect state.said().contains("as on the sheet") == left.is_empty()
+  expect state.said().starts_with("Turned {turned} spout") == (turned > 0 or not left.is_empty())
   expect state.said().ends_with("put back {left.size}: {left.join(", ")}.") == not left.is_empty()
-  expect state.named.not_put_back.map(at => state.mill.streams[at].name) == left
+  expect state.notice is some(:went_back(_, not_put_back))
+    and not_put_back.map(at => state.mill.streams[at].name) == left
 
   state.undo()
-  expect state.mill == mill_of(book) and state.notice.contains("nothing to undo") == (turned == 0)
+  expect state.mill == mill_of(book) and state.said().contains("nothing to undo") == (turned == 0)
 }
 
 test "going back leaves a spout that's locked or no longer reaches, and turns the others" {
@@ -336,7 +337,7 @@ test "a name's case, a spout that's gone and a lock in the right lane don't stop
   state.lock(0)
   state.go_back()
   expect state.mill == recased.after(:move(1, white))
-  expect state.notice == "Turned 1 spout. Every stream is now as on the sheet."
+  expect state.said() == "Turned 1 spout. Every stream is now as on the sheet."
 }
 
 test "once the sheet is found to be gone or spoiled, going back doesn't use an older one" {
@@ -350,5 +351,5 @@ test "once the sheet is found to be gone or spoiled, going back doesn't use an o
   if each(false, true) { state.reload(small_mill(), found) } else { state.mark_print_failed(found) }
   state.go_back()
   expect state.mill == small_mill()
-  expect state.notice.contains(reason)
+  expect state.said().contains(reason)
 }

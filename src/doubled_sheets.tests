@@ -14,14 +14,15 @@ fn gone_back(mill: Mill, page: Str) -> App {
   io.make_folders("mill")
   write_sheet("mill", page)
   var state = App.new(mill, read_sheet("mill"))
-  state.notice.clear()
+  state.clear_notice()
   state.go_back()
   state
 }
 
 fn check_that_g_cannot_tell(mill: Mill, page: Str) {
   state = gone_back(mill, page)
-  expect state.notice.starts_with("Can't tell which setting is meant")
+  expect state.fitted_notice(_ => true) is some(said)
+    and said.starts_with("Can't tell which setting is meant")
   expect state.mill == mill and state.has_old_sheet()
 }
 

@@ -92,11 +92,11 @@ fn perform(edit state: App, request: view.Request, home: Path, local: zone.Zone)
     :save => {
       folder.save(home, state.saved, state.mill) catch e {
         state.mark_save_failed(is_in_table: folder.holds(home, state.mill))
-        return state.notice.add("Not saved: {e.message}")
+        return state.tell(:not_saved(e.message))
       }
 
       state.mark_saved()
-      state.notice.add("Saved the lanes in streams.csv.")
+      state.tell(:saved)
     }
     :print => {
       // The sheet that this replaces may have come from another copy of the program.
@@ -104,12 +104,12 @@ fn perform(edit state: App, request: view.Request, home: Path, local: zone.Zone)
       page = sheet.page(state.mill, state.earlier, time_stamp(local))
       folder.check_unchanged(home, state.saved) catch e {
         state.mark_print_refused()
-        return state.notice.add("Not printed: {e.message}")
+        return state.tell(:not_printed(e.message))
       }
 
       folder.write_sheet(home, page) catch e {
         state.mark_print_failed(folder.read_sheet(home))
-        return state.notice.add("Not printed: {e.message}")
+        return state.tell(:not_printed(e.message))
       }
 
       state.mark_printed()
@@ -117,7 +117,7 @@ fn perform(edit state: App, request: view.Request, home: Path, local: zone.Zone)
     }
     :reload => {
       fresh = folder.load(home, state.mill.hours) catch e {
-        return state.notice.add("Not reloaded: {e.message}")
+        return state.tell(:not_reloaded(e.message))
       }
 
       state.reload(fresh, folder.read_sheet(home))

@@ -5,7 +5,7 @@ import ./app { App }
 import ./board
 import ./figures
 import ./mill { Mill }
-import ./notice { Named }
+import ./notice
 import ./plan { Plan }
 import ./wording
 
@@ -41,8 +41,7 @@ const least_message_rows = 2
 // This runs again after every key, so change the state only inside a handler.
 pub fn show(edit state: App, perform: fn(edit App, Request)) {
   ui.intercept_keys(_ => {
-    state.notice.clear()
-    state.named = Named {}
+    state.clear_notice()
     false
   })
 
@@ -93,8 +92,8 @@ fn title(state: App, preview: Mill) {
 fn height_of(text: Str, columns: Size) -> Size { tui.wrap([Run { text }], columns).size }
 
 fn message(state: App, preview: Mill, columns: Size, rows: Int) {
-  if not state.notice.is_empty() {
-    ui.text(state.fitted_notice(text => height_of(text, columns) <= rows), style: board.caution)
+  if state.fitted_notice(text => height_of(text, columns) <= rows) is some(said) {
+    ui.text(said, style: board.caution)
 
     // What Enter would do is never hidden.
     if state.pending() is none { return }
@@ -115,7 +114,7 @@ fn message(state: App, preview: Mill, columns: Size, rows: Int) {
       style: board.good,
     )
   } else {
-    ui.text(state.nothing_to_suggest(), style: board.muted)
+    ui.text(notice.nothing_to_suggest(state.locks), style: board.muted)
   }
 }
 
@@ -208,7 +207,7 @@ fn leaving_dialog(edit state: App, perform: fn(edit App, Request)) {
 
     if not state.is_printed() {
       ui.text("These spout settings haven't been printed.")
-      if state.has_old_sheet() { ui.text(app.old_sheet) }
+      if state.has_old_sheet() { ui.text(notice.old_sheet) }
       if ui.is_pressed(:char('p'), help: "print") { perform(edit state, :print) }
     }
 

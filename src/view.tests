@@ -310,7 +310,7 @@ test "a reload's notices all fit a standard screen, each with its count and its 
     expect screen.contains(if suffix.is_empty() { "{start}: {first}" } else { start })
   }
 
-  for text in [app.old_sheet, "(3 locked in all).", "(50 in all).", "Value 2,000.00", "q quit"] {
+  for text in [notice.old_sheet, "(3 locked in all).", "(50 in all).", "Value 2,000.00", "q quit"] {
     expect screen.contains(text)
   }
 }

@@ -1,4 +1,4 @@
-// Sentences about streams, changes and plans.
+// Sentences that describe a stream, a change or a plan. Answers to keys are in notice.stet.
 import ./figures
 import ./mill { Change, Mill }
 import ./plan { Plan }
@@ -9,20 +9,6 @@ pub fn stream(mill: Mill, at: Size) -> Text {
   ash = figures.percent(spout.ash, figures.ash_places)
   reach = spout.reach.map(lane => mill.products[lane].name).join(", ")
   "{spout.name}: {figures.flow(spout.flow)} kg/h, protein {protein}, ash {ash} → {reach}"
-}
-
-// Why these streams can't be turned.
-pub fn locked(mill: Mill, streams: [Size]) -> Text {
-  names = streams.map(at => mill.streams[at].name).join(", ")
-  "{names} {if streams.size == 1 { "is" } else { "are" }} locked."
-}
-
-// What came of going back to the sheet. `left` streams still aren't as it has them.
-pub fn went_back(turned: Size, left: Size) -> Text {
-  done = "Turned {turned.with_noun("spout", "spouts")}."
-  if left > 0 { return done }
-  if turned > 0 { return "{done} Every stream is now as on the sheet." }
-  "Every stream is already as on the sheet."
 }
 
 pub fn lane_of(mill: Mill, at: Size) -> Str { mill.products[mill.streams[at].lane].name }

@@ -1,6 +1,6 @@
 // Reloading the tables with r, and what the screen says of it.
 import server/scenarios { read_file, write_file }
-import ../app
+import ../notice
 import ../examples { sample_grades, sample_streams, small_streams }
 import ../main { at_the_sample_mill, at_the_small_mill }
 import ./miller {
@@ -26,10 +26,10 @@ test "a reload names the spouts of a saved plan that an older table turns back" 
     expect screen(running).contains("Day's value 122,640.00")
     older = sample_streams.replace("2050", "2060")
     expect reload_with(running, older)
-      == "{reloaded} {app.old_sheet} The table turned 8 spouts: Break 1, Break 4, Break 5,"
+      == "{reloaded} {notice.old_sheet} The table turned 8 spouts: Break 1, Break 4, Break 5,"
         + " Sizing 1, Sizing 2, Mids 1b, Mids 4, Duster."
     expect screen(running).contains("119,940.00") and not screen(running).contains("unsaved")
-    expect reload_with(running, older) == "{reloaded} {app.old_sheet}"
+    expect reload_with(running, older) == "{reloaded} {notice.old_sheet}"
   })
 }
 
