@@ -2,7 +2,7 @@
 // screen.
 import unicode { name_key }
 import ./advice { Suggestion }
-import ./by_name { Settings, follows, is_turned_since, names_lane, settings_of }
+import ./by_name { Settings, follows, is_turned_since, name_keys, names_lane, settings_of }
 import ./earlier { Earlier }
 import ./history { History }
 import ./mill { Change, Lane, Locks, Mill, earnings, has_same_figures, keeps_locks, turns_into }
@@ -452,55 +452,27 @@ pub fn App.reload(edit self, take fresh: Mill, take sheet_file: SheetFile) {
     }
   }
 
-  (wanted, positions) = (settings_of(@mill), by_name.positions(fresh))
-  var mill = copy fresh, moves = History.new(), lost = List<Text>()
-  for at, stream in @mill.streams {
-    invariant moves.ends_at(mill) and (moves.earlier.first() else mill) == fresh
-
-    if stream.lane == @saved.streams[at].lane { continue }
-    if positions.get(name_key(stream.name)) is some(spout)
-        and by_name.lane_for(mill, wanted, spout) is some(to) {
-      if mill.streams[spout].lane != to { moves.make(edit mill, :move(spout, to)) }
-    } else {
-      lost.push(stream.name)
-    }
-  }
-
-  in_table = settings_of(fresh)
-  locked = @locks.keys().sorted().map(at => @mill.streams[at].name)
-  prove every at, stream in @mill.streams {
-    if @locks.has(at) { locked.has(stream.name) }
-  }
-
-  locked_keys = @absent_locks.union(name_keys(locked))
-  lost_keys = name_keys(lost)
-  report = Report {
-    turned: by_name.turned_since(mill, wanted)
-      .filter(at => not lost_keys.has(name_key(mill.streams[at].name))),
-    gone_locked: locked.filter(name => not in_table.has(name_key(name))),
-    overridden: by_name.turned_since(fresh, settings_of(@saved))
-      .filter(at => fresh.streams[at].lane != mill.streams[at].lane),
-    lost_moves: lost,
-  }
+  replay = reload.replay_moves(@mill, @saved, fresh)
+  locked = reload.locked_names(@mill, @locks)
+  (locks, absent_locks) = reload.carry_locks(locked, @absent_locks, fresh)
+  report = Report.of(@mill, @saved, fresh, replay, locked)
 
   // A spout that's new starts where the tables have it.
   var earlier = copy @earlier
-  earlier.add_spouts(settings_of(@saved), copy in_table)
+  earlier.add_spouts(settings_of(@saved), settings_of(fresh))
   earlier.add_sheet(sheet_file.settings())
 
   self = App {
-    ..App.new(mill, sheet_file, by_name.streams_named(fresh, locked_keys)),
-    absent_locks: Set.of(locked_keys.keys().filter(key => not in_table.has(key))),
+    ..App.new(replay.mill, sheet_file, locks),
+    absent_locks,
     saved: fresh,
     earlier,
     printed: @printed,
-    history: moves,
+    history: replay.history,
   }
 
   @tell(:reloaded(report, @has_old_sheet()))
 }
-
-fn name_keys(names: [Text]) -> Set<Text> { Set.of(names.map(name => name_key(name))) }
 
 fn App.point_at(edit self, stream: Size) {
   proved require @mode is :browsing

@@ -19,15 +19,7 @@ pub fn positions(mill: Mill) -> Map<Text, Size> {
   found
 }
 
-// The streams whose names have these keys.
-pub fn streams_named(mill: Mill, keys: Set<Text>) -> Set<Size> {
-  var found = Set<Size>()
-  for at, stream in mill.streams {
-    if keys.has(name_key(stream.name)) { found.add(at) }
-  }
-
-  found
-}
+pub fn name_keys(names: [Text]) -> Set<Text> { Set.of(names.map(name => name_key(name))) }
 
 // `settings` gives this stream the name of this lane, in any case.
 pub spec fn names_lane(settings: Settings, products: [Product], stream: Str, lane: Int) -> Bool {
