@@ -2,12 +2,12 @@
 // screen.
 import unicode { name_key }
 import ./advice { Suggestion }
-import ./by_name { Settings, follows, is_turned_since, name_keys, names_lane, settings_of }
-import ./earlier { Earlier }
+import ./by_name { follows, is_turned_since, name_keys, names_lane, settings_of }
 import ./history { History }
 import ./mill { Change, Lane, Locks, Mill, earnings, has_same_figures, keeps_locks, turns_into }
 import ./notice { Notice }
 import ./plan { Plan }
+import ./printing { Printing }
 import ./reload { Report }
 import ./search { Limit }
 import ./sheet { Sheet }
@@ -31,13 +31,7 @@ pub type App {
   // The mill as its files have it.
   pub readonly saved: Mill,
   has_save_failed: Bool = false,
-  // What a sheet's marks are against.
-  pub readonly earlier: Earlier,
-  // spouts.txt, as it was last read or written.
-  pub readonly sheet_file: SheetFile,
-  // The settings that need no sheet if there isn't one, or none after a print that failed.
-  printed: Settings?,
-  was_print_refused: Bool = false,
+  pub readonly printing: Printing,
   pub readonly locks: Locks,
   // The locked streams that a reload has removed, by the keys of their names.
   absent_locks: Set<Text> = Set(),
@@ -87,21 +81,17 @@ pub type App {
   }
 
   claim every method except [mark_saved, mark_save_failed, reload] { @saved == old @saved }
-  claim every method except [mark_printed, mark_print_failed] { @printed == old @printed }
+  claim every method except [mark_printed, mark_print_failed] {
+    @printing.last_printed == old @printing.last_printed
+      and @printing.has_failed == old @printing.has_failed
+  }
+
   claim every method except [note_sheet, mark_printed, mark_print_failed, reload] {
-    identical(@sheet_file, old @sheet_file)
+    identical(@printing.sheet_file, old @printing.sheet_file)
   }
 
-  // The sheet that was last read or written gives the latest settings, and none is ever forgotten.
-  claim if @sheet_file is :holds(found) {
-    @earlier.sheets.last() is some(last) and last.value == found.value.settings
-  }
-
-  claim if @sheet_file is :doubled(found) {
-    @earlier.sheets.last() is some(last) and last.value == found.value
-  }
-
-  claim every method { @earlier.keeps_sheets_of(old @earlier) }
+  // No sheet's settings are ever forgotten.
+  claim every method { @printing.earlier.keeps_sheets_of(old @printing.earlier) }
 
 spec fn can_hold(mill: Mill, hold: Hold, lane: Lane) -> Bool {
   hold.stream < mill.streams.size
@@ -122,9 +112,7 @@ pub fn App.new(
     suggestions: Frozen.of(advice.suggestions(mill, locks)),
     locks,
     saved: mill,
-    earlier: Earlier.new(settings_of(mill), sheet_file.settings()),
-    sheet_file,
-    printed: settings_of(mill),
+    printing: Printing.new(mill, sheet_file),
     history: History.new(),
     mill,
   }
@@ -296,7 +284,7 @@ pub fn App.cancel(edit self) {
 
 // Puts each stream that it can in its lane on the last sheet, as one change.
 pub fn App.go_back(edit self) {
-  claim if @sheet_file is :holds(last) {
+  claim if @printing.sheet_file is :holds(last) {
     follows(old @mill, last.value.settings, @locks, @mill)
   } else {
     @mill == old @mill
@@ -307,7 +295,7 @@ pub fn App.go_back(edit self) {
   claim @history.earlier == old @history.earlier + if @mill == old @mill { [] } else { [old @mill] }
 
   // The miller is told of each stream that isn't where the crew's sheet has it.
-  claim if @sheet_file is :holds(last) {
+  claim if @printing.sheet_file is :holds(last) {
     @notice is some(:went_back(count, not_put_back))
       and count == (old @mill).turned_in(@mill).size
       and every at, stream in @mill.streams {
@@ -316,7 +304,7 @@ pub fn App.go_back(edit self) {
       }
   }
 
-  found = match @sheet_file {
+  found = match @printing.sheet_file {
     :holds(whole) => whole
     :missing => return @tell(:no_sheet)
     :unreadable | :not_a_sheet => return @tell(:no_whole_sheet)
@@ -374,50 +362,33 @@ pub fn App.mark_save_failed(edit self, is_in_table: Bool) {
   @has_save_failed = true
 }
 
-// Returns whether spouts.txt differs, apart from its time and its marks, from what p would print.
-pub fn App.has_old_sheet(self) -> Bool {
-  match @sheet_file {
-    :missing => false
-    :unreadable | :not_a_sheet | :doubled(_) => true
-    :holds(found) => found.value.body != Sheet.of(@mill).body
-  }
-}
+pub fn App.has_old_sheet(self) -> Bool { @printing.has_old_sheet(@mill) }
 
 // Returns whether the miller can leave without printing.
 pub fn App.is_printed(self) -> Bool {
   // Any spouts.txt that's left behind is the sheet of this arrangement, with these figures.
-  claim if result and @sheet_file is not :missing {
-    @sheet_file is :holds(found) and found.value.body == Sheet.of(@mill).body
+  claim if result and @printing.sheet_file is not :missing {
+    @printing.sheet_file is :holds(found) and found.value.body == Sheet.of(@mill).body
   }
 
-  if @sheet_file is :missing { return settings_of(@mill) == @printed }
-  @printed is not none and not @was_print_refused and not @has_old_sheet()
+  @printing.is_done(@mill)
 }
 
-pub fn App.note_sheet(edit self, take found: SheetFile) {
-  @earlier.add_sheet(found.settings())
-  @sheet_file = found
-}
+pub fn App.note_sheet(edit self, take found: SheetFile) { @printing.note_sheet(found) }
 
 pub fn App.mark_printed(edit self) {
-  claim @earlier.sheets.last() is some(last) and last.value == settings_of(@mill)
+  claim @printing.earlier.sheets.last() is some(last) and last.value == settings_of(@mill)
 
-  @note_sheet(:holds(Frozen.of(Sheet.of(@mill))))
-  @printed = settings_of(@mill)
-  @was_print_refused = false
+  @printing.note_print(@mill)
 }
 
-// The tables are no longer the ones on the screen, so a sheet that matches it can't be trusted.
-pub fn App.mark_print_refused(edit self) { @was_print_refused = true }
+pub fn App.mark_print_refused(edit self) { @printing.note_refusal() }
 
-// A print can fail after its sheet is in place. `found` is what it left, which may be that sheet if
-// it can't be read.
+// `found` is what the print left in spouts.txt.
 pub fn App.mark_print_failed(edit self, take found: SheetFile) {
   claim not @is_printed()
 
-  @earlier.add_sheet(if found is :unreadable { settings_of(@mill) } else { found.settings() })
-  @sheet_file = found
-  @printed = none
+  @printing.note_failure(@mill, found)
 }
 
 pub fn App.read(edit self, title: Str, page: Str) { @mode = :reading(title, page) }
@@ -429,7 +400,7 @@ pub fn App.ask_to_leave(edit self) { @mode = :leaving }
 pub fn App.reload(edit self, take fresh: Mill, take sheet_file: SheetFile) {
   // Undoing all of those moves gives what the tables have.
   claim (@history.earlier.first() else @mill) == old fresh and @saved == old fresh
-  claim identical(@sheet_file, old sheet_file)
+  claim identical(@printing.sheet_file, old sheet_file)
 
   // No spout that the miller had ends up in another lane without being reported.
   claim @notice is some(:reloaded(told, _)) and every at, stream in @mill.streams {
@@ -456,18 +427,15 @@ pub fn App.reload(edit self, take fresh: Mill, take sheet_file: SheetFile) {
   locked = reload.locked_names(@mill, @locks)
   (locks, absent_locks) = reload.carry_locks(locked, @absent_locks, fresh)
   report = Report.of(@mill, @saved, fresh, replay, locked)
-
-  // A spout that's new starts where the tables have it.
-  var earlier = copy @earlier
-  earlier.add_spouts(settings_of(@saved), settings_of(fresh))
-  earlier.add_sheet(sheet_file.settings())
+  @printing.note_reload(@saved, fresh, sheet_file)
 
   self = App {
-    ..App.new(replay.mill, sheet_file, locks),
-    absent_locks,
+    suggestions: Frozen.of(advice.suggestions(replay.mill, locks)),
+    mill: replay.mill,
     saved: fresh,
-    earlier,
-    printed: @printed,
+    printing: @printing,
+    locks,
+    absent_locks,
     history: replay.history,
   }
 

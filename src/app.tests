@@ -23,7 +23,7 @@ fn App.lock(edit self, stream: Size) {
 fn App.said(self) -> Text { @fitted_notice(_ => true) else "" }
 
 // What p would print.
-fn App.page(self) -> Text { sheet.page(@mill, @earlier, "") }
+fn App.page(self) -> Text { sheet.page(@mill, @printing.earlier, "") }
 
 fn mill_of(book: Workbook) -> Mill {
   tables.read_mill(book.grades_text(), book.streams_text(), 10)
@@ -346,7 +346,7 @@ test "once the sheet is found to be gone or spoiled, going back doesn't use an o
     (SheetFile.missing, "no sheet"),
     (SheetFile.unreadable, "can't be read"),
     (SheetFile.not_a_sheet, "can't be read"),
-    (SheetFile.doubled(Frozen.of(state.sheet_file.settings())), "Can't tell"),
+    (SheetFile.doubled(Frozen.of(state.printing.sheet_file.settings())), "Can't tell"),
   )
   if each(false, true) { state.reload(small_mill(), found) } else { state.mark_print_failed(found) }
   state.go_back()

@@ -9,10 +9,9 @@ import terminal
 import zone
 import extra/term_ui as ui
 import ./app { App }
-import ./by_name { settings_of }
-import ./earlier { Earlier }
 import ./folder
 import ./mill { Mill, has_same_figures }
+import ./printing { Printing }
 import ./sheet
 import ./sheet_file { SheetFile }
 import ./units { Hours }
@@ -53,7 +52,7 @@ fn perform(edit state: App, request: view.Request, home: Path, local: zone.Zone)
   }
 
   claim before sheet.page(printed, earlier, _) {
-    printed == old state.mill and earlier.keeps_sheets_of(old state.earlier)
+    printed == old state.mill and earlier.keeps_sheets_of(old state.printing.earlier)
   }
 
   claim before folder.write_sheet(_, page) {
@@ -101,7 +100,7 @@ fn perform(edit state: App, request: view.Request, home: Path, local: zone.Zone)
     :print => {
       // The sheet that this replaces may have come from another copy of the program.
       state.note_sheet(folder.read_sheet(home))
-      page = sheet.page(state.mill, state.earlier, time_stamp(local))
+      page = sheet.page(state.mill, state.printing.earlier, time_stamp(local))
       folder.check_unchanged(home, state.saved) catch e {
         state.mark_print_refused()
         return state.tell(:not_printed(e.message))
@@ -138,8 +137,8 @@ fn run_on_screen(edit app: App, home: Path, local: zone.Zone) -> ui.Ending {
   ending
 }
 
-fn print_settings(mill: Mill, sheet_file: SheetFile, local: zone.Zone) -> u8 {
-  earlier = Earlier.new(settings_of(mill), sheet_file.settings())
+fn print_settings(mill: Mill, take sheet_file: SheetFile, local: zone.Zone) -> u8 {
+  earlier = Printing.new(mill, sheet_file).earlier
   io.write_stdout(sheet.page(mill, earlier, time_stamp(local))) catch e {
     return io.report(1, "flour-divider: can't print: {e}")
   }

@@ -298,7 +298,7 @@ test "a reload's notices all fit a standard screen, each with its count and its 
   // Of each fifty, the first are turned, the second gone, the third kept and the last lost.
   rows = mill.streams.map(row => Stream { ..row, lane: brown })
   short_of_reach = rows[150..].map(row => Stream { ..row, reach: [brown] })
-  state.reload(mill_with(rows[..50] + rows[100..150] + short_of_reach), state.sheet_file)
+  state.reload(mill_with(rows[..50] + rows[100..150] + short_of_reach), state.printing.sheet_file)
 
   screen = squeezed(frame_after(edit state, "")).replace("\n", " ")
   for (start, first) in [
