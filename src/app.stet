@@ -76,7 +76,7 @@ pub type App {
   claim @history.ends_at(@mill)
 
   // Looking, previewing, locking, saving and printing leave the arrangement and its history alone.
-  claim every method except [accept, go_back, undo, reload] {
+  claim every method except [accept, go_back, undo, change_to, settle_on, reload] {
     @mill == old @mill and @history.earlier == old @history.earlier
   }
 
@@ -257,21 +257,15 @@ pub fn App.accept(edit self) {
     plan.is_sound(old @mill, @locks, shown.limit, @mill)
   }
 
-  if @mode is :planning(shown, _) {
-    first = @mill.turned_in(shown.outcome.value).first() else return @cancel()
-    @history.rearrange(edit @mill, shown.outcome.value, first)
-    @mode = :browsing
-    @suggestions = Frozen.of(advice.suggestions(@mill, @locks))
-    return @point_at(first)
+  outcome = @preview()
+  if @pending() is some(change) {
+    proof advice.assessment_is_right(@mill, change, outcome)
+    return @change_to(outcome, change.stream())
   }
 
-  change = @pending() else return @cancel()
-  spec before = @mill
-  @mode = :browsing
-  @history.make(edit @mill, change)
-  @suggestions = Frozen.of(advice.suggestions(@mill, @locks))
-  @point_at(change.stream())
-  proof advice.assessment_is_right(before, change, @mill)
+  // That leaves a plan, or nothing to accept.
+  first = @mill.turned_in(outcome).first() else return @cancel()
+  @change_to(outcome, first)
 }
 
 pub fn App.cancel(edit self) {
@@ -314,12 +308,7 @@ pub fn App.go_back(edit self) {
   outcome = by_name.set_to(@mill, found.value.settings, @locks)
   turned = @mill.turned_in(outcome)
   @tell(:went_back(turned.size, by_name.not_set_to(outcome, found.value.settings)))
-
-  first = turned.first() else return
-  @history.rearrange(edit @mill, outcome, first)
-  @mode = :browsing
-  @suggestions = Frozen.of(advice.suggestions(@mill, @locks))
-  @point_at(first)
+  if turned.first() is some(first) { @change_to(outcome, first) }
 }
 
 pub fn App.undo(edit self) {
@@ -335,10 +324,37 @@ pub fn App.undo(edit self) {
   in_the_way = @history.locked_in_undo(@mill, @locks)
   if not in_the_way.is_empty() { return @tell(:locks_stop_undo(in_the_way)) }
 
-  stream = @history.undo(edit @mill) else return @tell(:nothing_to_undo)
+  var mill = copy @mill, history = copy @history
+  stream = history.undo(edit mill) else return @tell(:nothing_to_undo)
+  @settle_on(mill, history, stream)
+}
+
+// Goes to another arrangement as one change for `undo`. `stream` is one of those that it turns.
+fn App.change_to(edit self, take outcome: Mill, stream: Size) {
+  proved require has_same_figures(outcome, @mill) and keeps_locks(@mill, @locks, outcome)
+  claim @mill == old outcome and @history.earlier == old @history.earlier + [old @mill]
+
+  @history.remember(@mill, stream)
+  @settle_on(outcome, @history, stream)
+}
+
+// Every change and every undo ends here, with new suggestions and the cursor on `stream`.
+fn App.settle_on(edit self, take mill: Mill, take history: History, stream: Size) {
+  proved require has_same_figures(mill, @mill) and keeps_locks(@mill, @locks, mill)
+  proved require history.ends_at(mill)
+
+  @mill = mill
+  @history = history
   @mode = :browsing
   @suggestions = Frozen.of(advice.suggestions(@mill, @locks))
   @point_at(stream)
+}
+
+fn App.point_at(edit self, stream: Size) {
+  proved require @mode is :browsing
+
+  @lane = @mill.streams[stream].lane
+  @row = @mill.streams_in(@lane).find(stream) else panic("a stream is in its own lane")
 }
 
 pub fn App.is_saved(self) -> Bool {
@@ -440,11 +456,4 @@ pub fn App.reload(edit self, take fresh: Mill, take sheet_file: SheetFile) {
   }
 
   @tell(:reloaded(report, @has_old_sheet()))
-}
-
-fn App.point_at(edit self, stream: Size) {
-  proved require @mode is :browsing
-
-  @lane = @mill.streams[stream].lane
-  @row = @mill.streams_in(@lane).find(stream) else panic("a stream is in its own lane")
 }

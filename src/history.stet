@@ -32,17 +32,8 @@ pub fn History.make(edit self, edit mill: Mill, change: Change) {
   mill.apply(change)
 }
 
-// Goes to another arrangement as one change. `stream` is one of those that it turns.
-pub fn History.rearrange(edit self, edit mill: Mill, other: Mill, stream: Size) {
-  proved require @ends_at(mill) and has_same_figures(other, mill)
-  claim mill == other and @earlier == old @earlier + [old mill] and @ends_at(mill)
-
-  @remember(mill, stream)
-  mill = other
-}
-
 // Keeps this arrangement, which is about to change, for `undo` to go back to.
-fn History.remember(edit self, mill: Mill, stream: Size) {
+pub fn History.remember(edit self, mill: Mill, stream: Size) {
   proved require @ends_at(mill)
   claim @earlier == old @earlier + [mill] and @ends_at(mill)
 
