@@ -29,7 +29,7 @@ pub type Printing {
 pub fn Printing.new(mill: Mill, take sheet_file: SheetFile) -> Printing {
   in_table = settings_of(mill)
   Printing {
-    earlier: Earlier.new(in_table, sheet_file.settings()),
+    earlier: Earlier.new(copy in_table, sheet_file.settings()),
     sheet_file,
     last_printed: in_table,
   }
