@@ -4,6 +4,27 @@ import ../examples { marks_on, sample_streams }
 import ../main { at_the_sample_mill }
 import ./miller { leave, open_screen, press, screen, sheet_text }
 
+test "README.md's first run goes as it's shown" with scenarios {
+  at_the_sample_mill(() => {
+    running = open_screen(hours: 24)
+    expect screen(running).contains("Day's value 119,894.40")
+    press(running, "b", "Would be 122,640.00 (+2,745.60)")
+    press(running, "\r", "Day's value 122,640.00")
+    expect screen(running).contains("unsaved")
+    press(running, "w", "Saved the lanes")
+    press(running, "p", "Written to spouts.txt")
+    leave(running, "\x1bq")
+    expect marks_on(sheet_text()).size == 8
+    expect sheet_text().lines()[3..8] == [
+      "Spout      kg/h  Set to",
+      "Break 1     520  Patent   <- TURN from Bakers",
+      "Break 2     640  Bakers",
+      "Break 3     410  Bakers",
+      "Break 4     230  Bakers   <- TURN from Clears",
+    ]
+  })
+}
+
 test "a plan is one change, which one u takes back" with scenarios {
   at_the_sample_mill(() => {
     running = open_screen(hours: 24)
