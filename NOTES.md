@@ -1,5 +1,11 @@
 # Notes
 
+## Open questions
+- Should `g` refuse a second row that another edit to spouts.txt hides? Rule 12 says so, but today it
+  follows one of the two rows. A line that begins with "Spout", directly below a warning, hides any
+  second row. Rewording the heading "Product" hides one that's typed out of line. Mending either
+  would change an answer.
+
 ## Rules that must always hold
 1. Every kilogram goes to exactly one product or to animal feed.
 2. No stream is ever sent where its spout can't reach.
